@@ -1,0 +1,4 @@
+// A table that is still being worked on.
+import ./definition { Definition }
+
+pub data Draft { definition: Definition }
