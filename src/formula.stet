@@ -30,3 +30,114 @@ pub data Formula {
   rounding: Rounding = Rounding {},
   deduction_cap: Cents? = none,
 }
+
+// A Percent's units are millionths, so the rates give an exact amount in millionths of a cent.
+const millionths = 1_000_000
+
+// The formula's own deduction, which a table's rows approximate. The steps come in the order of the
+// Formula's fields, and nothing is rounded before its `rounding`.
+pub fn Formula.deduction(self, wage: Cents) -> Cents {
+  claim result == @due(wage)
+  claim result <= wage
+  claim if @deduction_cap is some(cap) { result <= cap }
+
+  capped_wage = min(wage, @wage_cap else wage)
+  chargeable = max(capped_wage - @allowances.sum(allowance => allowance.amount), 0)
+  rounded = @rounding.apply(apply_rates(@rates, chargeable))
+
+  // Rounding up could otherwise take more than a small wage.
+  min(rounded, min(wage, @deduction_cap else wage))
+}
+
+// Returns millionths of a cent.
+fn apply_rates(rates: Rates, chargeable: Cents) -> Int {
+  claim result == charge(rates, chargeable)
+  claim 0 <= result <= chargeable * millionths
+
+  var total = 0, left = chargeable
+  for at, rate in reverse rates {
+    invariant total + charge(rates[..at], left) == charge(rates, chargeable)
+    invariant 0 <= total <= (chargeable - left) * millionths
+
+    if left > rate.above {
+      total += (left - rate.above) * rate.percent.units
+      left = rate.above
+    }
+  }
+
+  total
+}
+
+// Takes millionths of a cent, and returns cents.
+fn Rounding.apply(self, amount: Int) -> Int {
+  require 0 <= amount <= money.max_cents * millionths
+  claim result == @steps(amount) * @step
+
+  unit = @step * millionths
+  (whole, rest) = (amount / unit, amount % unit)
+  goes_up = match @mode {
+    :down => false
+    :up => rest > 0
+    :half_up => 2 * rest >= unit
+    :half_even => 2 * rest > unit or (2 * rest == unit and whole % 2 == 1)
+  }
+
+  (if goes_up { whole + 1 } else { whole }) * @step
+}
+
+// What a formula means, in exact arithmetic. The claims about tables are in terms of this.
+pub spec fn Formula.due(self, wage: Int) -> Int {
+  counted = if @wage_cap is some(cap) and wage > cap { cap } else { wage }
+  chargeable = max(counted - @allowances.sum(allowance => allowance.amount), 0)
+  owed = min(@rounding.steps(charge(@rates, chargeable)) * @rounding.step, wage)
+  if @deduction_cap is some(cap) and owed > cap { cap } else { owed }
+}
+
+// The top rate applies to the pay above its threshold, and the lower rates to the rest.
+spec fn charge(rates: [Rate], pay: Int) -> Int {
+  claim result >= 0
+
+  top = rates.last() else return 0
+  max(pay - top.above, 0) * top.percent.units + charge(rates[..rates.size - 1], min(pay, top.above))
+}
+
+// How many whole steps an amount in millionths of a cent rounds to.
+spec fn Rounding.steps(self, amount: Int) -> Int {
+  unit = @step * millionths
+  nearest = (amount + unit / 2) / unit
+  is_tie = amount + unit / 2 == nearest * unit
+  match @mode {
+    :down => amount / unit
+    :up => (amount + unit - 1) / unit
+    :half_up => nearest
+    :half_even => if is_tie { nearest - nearest % 2 } else { nearest }
+  }
+}
+
+// This is why a row only has to be checked at its two ends.
+pub proof fn higher_wage_never_owes_less(formula: Formula, lower: Int, higher: Int) {
+  require lower <= higher
+  claim formula.due(lower) <= formula.due(higher)
+
+  spec allowed = formula.allowances.sum(allowance => allowance.amount)
+  spec less = max(min(lower, formula.wage_cap else lower) - allowed, 0)
+  spec more = max(min(higher, formula.wage_cap else higher) - allowed, 0)
+  charge_never_falls(formula.rates, less, more)
+  rounding_keeps_order(formula.rounding, charge(formula.rates, less), charge(formula.rates, more))
+}
+
+proof fn charge_never_falls(rates: [Rate], less: Int, more: Int) {
+  require less <= more
+  claim charge(rates, less) <= charge(rates, more)
+
+  if rates.last() is some(top) {
+    charge_never_falls(rates[..rates.size - 1], min(less, top.above), min(more, top.above))
+  }
+}
+
+proof fn rounding_keeps_order(rounding: Rounding, less: Int, more: Int) {
+  require 0 <= less <= more
+  claim rounding.steps(less) * rounding.step <= rounding.steps(more) * rounding.step
+
+  prove rounding.steps(less) <= rounding.steps(more) by { cases rounding.mode }
+}
