@@ -1,7 +1,7 @@
 // Values that several modules' tests use.
 import ./definition { Definition }
-import ./formula { Allowance, Formula, Percent, Rate }
-import ./money { WageRange }
+import ./formula { Allowance, Formula, Percent, Rate, Rounding, RoundingMode }
+import ./money { Cents, WageRange }
 
 // A weekly tax on pay over $200, for wages of up to $1,000, to within $10.
 pub fn tax(percent: Percent = 20) -> Definition {
@@ -14,5 +14,43 @@ pub fn tax(percent: Percent = 20) -> Definition {
     },
     wages: WageRange { from: 0, to: 100_000 },
     permitted_error: 1_000,
+  }
+}
+
+pub type Small = Int where 0 <= it <= 120
+pub type Tiny = Int where 0 <= it <= 6
+pub type WholePercent = Int where 0 <= it <= 100
+
+// Tests generate these, to get definitions that are small enough to check at every wage.
+pub data Sketch {
+  from: Small,
+  width: Small,
+  permitted_error: Tiny,
+  allowance: Tiny,
+  bands: [(Small, WholePercent); 3],
+  step: Tiny,
+  mode: RoundingMode,
+  wage_cap: Small?,
+  deduction_cap: Small?,
+}
+
+pub fn Sketch.definition(self) -> Definition {
+  var rates = List<Rate>(), above = 0
+  for (width, percent) in @bands {
+    rates.push(Rate { above, percent: Percent.units(percent * 10_000) })
+    above += width + 1
+  }
+
+  Definition {
+    ..tax(),
+    formula: Formula {
+      wage_cap: @wage_cap.map(cap => Cents(cap + 60)),
+      allowances: [Allowance { name: "personal", amount: @allowance }],
+      rates,
+      rounding: Rounding { step: @step + 1, mode: @mode },
+      deduction_cap: @deduction_cap.map(cap => Cents(cap)),
+    },
+    wages: WageRange { from: @from, to: @from + @width },
+    permitted_error: @permitted_error,
   }
 }

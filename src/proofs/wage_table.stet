@@ -1,0 +1,24 @@
+part of wage_table
+
+// After any number of rows, the longest ones have reached at least as far as any others.
+proof fn stays_ahead(definition: Definition, rows: [Row], other: [Row], at: Int) {
+  require is_unbroken(rows, definition.wages), every row in rows { is_longest(definition, row) }
+  require is_acceptable(definition, other), 0 <= at < min(rows.size, other.size)
+  claim other[at].to <= rows[at].to
+
+  if at > 0 { stays_ahead(definition, rows, other, at - 1) }
+
+  // Otherwise the other row would cover two wages that are too far apart.
+  if other[at].to > rows[at].to {
+    prove is_accurate(definition, rows[at].from, other[at].deduction)
+    prove is_accurate(definition, rows[at].to + 1, other[at].deduction)
+  }
+}
+
+proof fn count_in_first_rows(rows: [Row], wages: WageRange, wage: Cents, size: Int) {
+  require is_unbroken(rows, wages), 1 <= size <= rows.size
+  claim rows[..size].count(row => row.covers(wage))
+    == if wages.from <= wage <= rows[size - 1].to { 1 } else { 0 }
+
+  if size > 1 { count_in_first_rows(rows, wages, wage, size - 1) }
+}

@@ -1,0 +1,137 @@
+// Divides a range of wages into as few rows as the permitted error allows.
+import ./definition { Definition }
+import ./formula
+import ./money { Cents, WageRange }
+
+part proofs/wage_table
+
+// Both ends are included.
+pub data Row { from: Cents, to: Cents, deduction: Cents }
+
+pub fn Row.covers(self, wage: Int) -> Bool { @from <= wage <= @to }
+
+// These claims only look at the rows' ends, so that they can also be tested when a saved table is
+// read. The lemmas at the end of this file say what follows for every wage.
+pub type WageTable { pub readonly definition: Definition, pub readonly rows: List<Row> }
+  claim spans(@rows, @definition.wages)
+  claim every row in @rows {
+    ends_are_accurate(@definition, row) and is_longest(@definition, row)
+  }
+
+// Each row begins one cent after the last, from the start of the range.
+spec fn is_unbroken(rows: [Row], wages: WageRange) -> Bool {
+  every at, row in rows {
+    row.from == (if at == 0 { wages.from } else { rows[at - 1].to + 1 })
+      and wages.from <= row.from <= row.to <= wages.to
+  }
+}
+
+pub spec fn spans(rows: [Row], wages: WageRange) -> Bool {
+  rows.size > 0 and is_unbroken(rows, wages) and rows[rows.size - 1].to == wages.to
+}
+
+spec fn ends_are_accurate(definition: Definition, row: Row) -> Bool {
+  row.deduction - definition.formula.due(row.from) <= definition.permitted_error
+    and definition.formula.due(row.to) - row.deduction <= definition.permitted_error
+}
+
+// No single deduction would suit both the row's first wage and the wage after its last.
+spec fn is_longest(definition: Definition, row: Row) -> Bool {
+  rise = definition.formula.due(row.to + 1) - definition.formula.due(row.from)
+  row.to == definition.wages.to or rise > 2 * definition.permitted_error
+}
+
+pub spec fn is_accurate(definition: Definition, wage: Int, deduction: Int) -> Bool {
+  (deduction - definition.formula.due(wage)).abs() <= definition.permitted_error
+}
+
+// Whether these rows would do as the definition's table, however they were chosen.
+pub spec fn is_acceptable(definition: Definition, rows: [Row]) -> Bool {
+  spans(rows, definition.wages) and every row in rows {
+    every wage in row.from..=row.to { is_accurate(definition, wage, row.deduction) }
+  }
+}
+
+// Makes each row as long as it can be, starting from the lowest wage. Returns none if that takes
+// more than `max_rows`.
+pub fn build(definition: Definition, max_rows: Size) -> WageTable? {
+  claim if result is some(built) {
+    built.definition == definition and built.rows.size <= max_rows
+  }
+
+  claim if result is none {
+    every other: List<Row> {
+      if is_acceptable(definition, other) { other.size > max_rows }
+    }
+  }
+
+  var rows = List<Row>(), from = definition.wages.from
+  while rows.size < max_rows {
+    invariant rows.size <= max_rows and is_unbroken(rows, definition.wages)
+    invariant from == if rows.last() is some(last) { last.to + 1 } else { definition.wages.from }
+    invariant definition.wages.from <= from <= definition.wages.to
+    invariant every row in rows {
+      row.to < from and ends_are_accurate(definition, row) and is_longest(definition, row)
+    }
+
+    row = longest_row(definition, from)
+    rows.push(row)
+    if row.to == definition.wages.to { return WageTable { definition, rows } }
+    from = row.to + 1
+  }
+
+  prove every other: List<Row> {
+    if is_acceptable(definition, other) { other.size > max_rows }
+  } by {
+    if other.size <= max_rows { stays_ahead(definition, rows, other, other.size - 1) }
+  }
+
+  none
+}
+
+// A row can go on until the formula has risen by twice the permitted error, if it deducts the
+// amount halfway up. The formula never falls, so a binary search finds that wage.
+fn longest_row(definition: Definition, from: Cents) -> Row {
+  require from <= definition.wages.to
+  claim result.from == from and from <= result.to <= definition.wages.to
+  claim ends_are_accurate(definition, result) and is_longest(definition, result)
+
+  lowest = definition.formula.deduction(from)
+  limit = lowest + 2 * definition.permitted_error
+  var inside: Int = from, outside = definition.wages.to + 1
+  while outside - inside > 1 {
+    invariant from <= inside < outside <= definition.wages.to + 1
+    invariant definition.formula.due(inside) <= limit
+    invariant outside > definition.wages.to or definition.formula.due(outside) > limit
+
+    middle = (inside + outside) / 2
+    if definition.formula.deduction(middle) <= limit { inside = middle } else { outside = middle }
+  }
+
+  Row { from, to: inside, deduction: (lowest + definition.formula.deduction(inside)) / 2 }
+}
+
+pub proof fn each_wage_is_in_one_row(built: WageTable, wage: Cents) {
+  claim built.rows.count(row => row.covers(wage))
+    == if built.definition.wages.from <= wage <= built.definition.wages.to { 1 } else { 0 }
+
+  count_in_first_rows(built.rows, built.definition.wages, wage, built.rows.size)
+}
+
+pub proof fn each_wage_is_within_the_error(built: WageTable, row: Row, wage: Cents) {
+  require built.rows.has(row), row.from <= wage <= row.to
+  claim is_accurate(built.definition, wage, row.deduction)
+
+  formula.higher_wage_never_owes_less(built.definition.formula, row.from, wage)
+  formula.higher_wage_never_owes_less(built.definition.formula, wage, row.to)
+}
+
+pub proof fn no_table_has_fewer_rows(built: WageTable, other: [Row]) {
+  require is_acceptable(built.definition, other)
+  claim built.rows.size <= other.size
+
+  if other.size < built.rows.size {
+    stays_ahead(built.definition, built.rows, other, other.size - 1)
+    prove built.rows[other.size].from > built.definition.wages.to
+  }
+}

@@ -1,0 +1,65 @@
+import ./formula { Formula, Rounding }
+import ./samples { Sketch, tax }
+
+fn rows_of(definition: Definition) -> List<Row> {
+  (build(definition, 1_000) else panic("there are too many rows")).rows
+}
+
+test "a row lasts until the formula has risen by twice the permitted error" {
+  expect rows_of(Definition { ..tax(), wages: WageRange { from: 0, to: 45_000 } }) == [
+    Row { from: 0, to: 30_002, deduction: 1_000 },
+    Row { from: 30_003, to: 40_007, deduction: 3_001 },
+    Row { from: 40_008, to: 45_000, deduction: 4_501 },
+  ]
+}
+
+test "with no error permitted, there's a row for each amount that the formula rounds to" {
+  formula = Formula { ..tax().formula, rounding: Rounding { step: 10_000, mode: :down } }
+  expect rows_of(Definition { ..tax(), formula, permitted_error: 0 }) == [
+    Row { from: 0, to: 69_999, deduction: 0 },
+    Row { from: 70_000, to: 100_000, deduction: 10_000 },
+  ]
+}
+
+test "a range of one wage has one exact row" {
+  wage = money.max_cents
+  expect rows_of(Definition { ..tax(), wages: WageRange { from: wage, to: wage } })
+    == [Row { from: wage, to: wage, deduction: 19_999_996_000 }]
+}
+
+test "a table may have just as many rows as the limit" {
+  expect build(tax(), 8)?.rows.size == 8
+  expect build(tax(), 7) is none
+}
+
+// Tries every way of dividing the wages, and doesn't assume that the formula never falls.
+fn fewest_rows(definition: Definition) -> Int {
+  var owed = List<Int>(), fewest: List<Int> = [0]
+  for wage in definition.wages.from..=definition.wages.to {
+    owed.push(definition.formula.deduction(wage))
+    var best = owed.size, low = money.max_cents, high = 0
+    for start in reverse 0..owed.size {
+      low = min(low, owed[start])
+      high = max(high, owed[start])
+      if high - definition.permitted_error <= low + definition.permitted_error {
+        best = min(best, fewest[start] + 1)
+      }
+    }
+
+    fewest.push(best)
+  }
+
+  fewest[owed.size]
+}
+
+test "a small table is right at every wage, and no other division is shorter" (sketch: Sketch) {
+  definition = sketch.definition()
+  rows = rows_of(definition)
+  expect rows.size == fewest_rows(definition)
+  for wage in definition.wages.from..=definition.wages.to {
+    covering = rows.filter(row => row.from <= wage <= row.to)
+    expect covering.size == 1
+    expect (covering[0].deduction - definition.formula.deduction(wage)).abs()
+      <= definition.permitted_error
+  }
+}
