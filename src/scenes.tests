@@ -1,9 +1,31 @@
-// Helpers for the tests that run the real server on a simulated network, disk and clock.
-import server/scenarios { TestClient, anonymous, as_user }
+// Helpers for the tests that run the real server on a simulated network, disk and clock. A scene
+// starts on 2027-03-01, just after 09:00 UTC.
+import json
+import server/scenarios { Reply, TestClient, anonymous, as_user }
 import ./main
 
-pub fn with_server(scene: fn()) { scenarios.run(main.main, scene) }
+pub fn with_server(scene: fn()) {
+  scenarios.run(main.main, settings: ["ADMIN_NAME=ada", "ADMIN_PASSWORD=ada password"], scene)
+}
+
+pub fn session(name: Str) -> TestClient {
+  as_user(name)
+    .with_login(anonymous().post("/login", "name={name}&password={name}+password", :form))
+}
+
+pub fn admin() -> TestClient { session("ada") }
+
+pub fn hire(client: TestClient, name: Str, role: Str) -> Reply {
+  body = json.object().put("name", name).put("password", "{name} password").put("role", role)
+  client.post("/staff", body.finish())
+}
 
 pub fn specialist(name: Str) -> TestClient {
-  as_user(name).with_login(anonymous().post("/join", "name={name}&password={name}+password", :form))
+  expect hire(admin(), name, "specialist").status() == 201
+  session(name)
+}
+
+pub fn manager(name: Str) -> TestClient {
+  expect hire(admin(), name, "manager").status() == 201
+  session(name)
 }

@@ -1,0 +1,22 @@
+// Who may do what. Everyone with an account works for the bureau, and they share all of its drafts.
+import error
+import server/http { Staff }
+
+// Each role may do all that those of lower rank may. The admin is a manager who also keeps the
+// accounts.
+pub table Role | rank: Int {
+  specialist   | 0
+  manager      | 1
+  admin        | 2
+}
+
+pub fn role_with_rank(rank: Int) -> Role {
+  Role.all.first_where(role => role.rank == rank) else panic("every account is given a Role's rank")
+}
+
+// The caller of a route that's only for managers. main makes their rank the server's `staff_role`.
+pub type Manager = Staff<Text>
+
+pub fn check_is_admin(caller: Manager) {
+  if caller.role < Role.admin.rank { fail error.forbidden("Only the admin can manage accounts.") }
+}
