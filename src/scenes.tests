@@ -2,6 +2,7 @@
 // starts on 2027-03-01, just after 09:00 UTC.
 import json
 import server/scenarios { Reply, TestClient, anonymous, as_user }
+import ./definition { Definition }
 import ./main
 
 pub fn with_server(scene: fn()) {
@@ -28,4 +29,9 @@ pub fn specialist(name: Str) -> TestClient {
 pub fn manager(name: Str) -> TestClient {
   expect hire(admin(), name, "manager").status() == 201
   session(name)
+}
+
+// Returns the draft's id.
+pub fn new_draft(client: TestClient, definition: Definition) -> Text {
+  client.post("/drafts", json.encode(definition)).text_at("id")
 }

@@ -5,6 +5,9 @@ import ./money { Cents, WageRange }
 
 part proofs/wage_table
 
+// The most rows that the service puts in one table, which would print as some 200 pages.
+pub const row_limit = 10_000
+
 // Both ends are included.
 pub data Row { from: Cents, to: Cents, deduction: Cents }
 

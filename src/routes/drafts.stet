@@ -1,19 +1,86 @@
 // The routes with which staff draft a table.
+import error
 import json { Json }
 import server/http { Created, Reply, Request, Response, SignedIn }
 import server/verbs { Verbs }
-import /src/definition { Definition }
+import /src/definition { Definition, Name, Period }
 import /src/draft { Draft }
 import /src/state { database }
+import /src/wage_table { Row, row_limit }
+import ./paging { Listing, PageQuery }
 
-pub fn add_routes(edit router: http.Router<Text>) { router.write("POST /drafts", create) }
+pub fn add_routes(edit router: http.Router<Text>) {
+  router.read("GET /drafts", list)
+  router.write("POST /drafts", create)
+  router.read("GET /drafts/:id", show)
+  router.write("PUT /drafts/:id", revise)
+  router.write("DELETE /drafts/:id", delete)
+  router.read("GET /drafts/:id/rows", preview)
+}
 
-data DraftView is Json { id: Text, definition: Definition }
+data DraftSummary is Json { id: Text, revision: Int, name: Name, period: Period }
+
+fn list(_: SignedIn<Text>, request: Request, query: PageQuery) -> Listing<DraftSummary> {
+  database.read(request, state => {
+    page = state.drafts.all().reversed().page(query.from, query.limit, (id, draft) => {
+      Definition { name, period, .. } = draft.definition
+      DraftSummary { id, revision: draft.revision, name, period }
+    })
+
+    paging.listing(page)
+  })
+}
+
+pub data DraftView { id: Text, revision: Int, definition: Definition }
+pub DraftView is Json
+
+pub fn view(id: Str, draft: Draft) -> DraftView {
+  DraftView { id, revision: draft.revision, definition: draft.definition }
+}
 
 fn create(caller: SignedIn<Text>, request: Request, definition: Definition) -> Response {
   database.write(request, caller, (state, tx) => {
-    id = tx.new_id()
-    state.drafts.insert(id, Draft { definition })
-    Created(DraftView { id, definition }).respond()
+    (id, draft) = (tx.new_id(), Draft(definition))
+    state.drafts.insert(id, draft)
+    Created(view(id, draft)).respond()
   })
+}
+
+fn show(_: SignedIn<Text>, request: Request, id: Str) -> DraftView {
+  database.read(request, state => view(id, error.found(state.drafts.get(id))))
+}
+
+fn revise(caller: SignedIn<Text>, request: Request, id: Str, definition: Definition) -> Response {
+  database.write(request, caller, (state, _) => {
+    var draft = error.found(state.drafts.get(id))
+    draft.revise(definition)
+    state.drafts.put(id, draft)
+    http.json_of(200, view(id, draft))
+  })
+}
+
+fn delete(caller: SignedIn<Text>, request: Request, id: Str) -> Response {
+  database.write(request, caller, (state, _) => {
+    if not state.drafts.has(id) { fail error.not_found() }
+    state.drafts.remove(id)
+    http.empty(204)
+  })
+}
+
+data Preview is Json { revision: Int, rows: List<Row> }
+
+fn preview(_: SignedIn<Text>, request: Request, id: Str) -> Preview {
+  database.read(request, state => {
+    draft = error.found(state.drafts.get(id))
+    built = wage_table.build(draft.definition, row_limit) else fail too_many_rows()
+    Preview { revision: draft.revision, rows: built.rows }
+  })
+}
+
+pub fn too_many_rows() -> error.Error {
+  error.new(
+    422,
+    "This needs more than {row_limit} rows. Permit more error, or narrow the wages.",
+    code: "too_many_rows",
+  )
 }

@@ -1,6 +1,6 @@
 import server/scenarios
 import /src/samples { tax }
-import /src/scenes { specialist, with_server }
+import /src/scenes { new_draft, specialist, with_server }
 
 test "a draft is saved as it was written" with scenarios {
   with_server(() => {
@@ -30,5 +30,42 @@ test "a definition that makes no sense is refused" with scenarios {
     ] {
       expect sam.post("/drafts", json.encode(tax()).replace(good, bad)).status() == 400
     }
+  })
+}
+
+test "the preview follows each revision" with scenarios {
+  with_server(() => {
+    sam = specialist("sam")
+    id = new_draft(sam, tax(20))
+    expect sam.get("/drafts/{id}/rows").int_at("rows.size") == 8
+
+    expect sam.put("/drafts/{id}", json.encode(tax(10))).int_at("revision") == 2
+    expect sam.get("/drafts/{id}").json_at("definition") == json.encode(tax(10))
+    rows = sam.get("/drafts/{id}/rows")
+    expect rows.int_at("revision") == 2 and rows.int_at("rows.size") == 4
+    expect rows.json_at("rows.0") == `{"from":0,"to":40004,"deduction":1000}`
+  })
+}
+
+test "a table of too many rows is refused, and not cut short" with scenarios {
+  with_server(() => {
+    sam = specialist("sam")
+    refused = sam.get("/drafts/{new_draft(sam, Definition { ..tax(), permitted_error: 0 })}/rows")
+    expect refused.status() == 422 and refused.text_at("error") == "too_many_rows"
+  })
+}
+
+test "drafts are listed newest first, until they're deleted" with scenarios {
+  with_server(() => {
+    sam = specialist("sam")
+    (older, newer) = (new_draft(sam, tax()), new_draft(sam, tax()))
+    first = sam.get("/drafts?limit=1")
+    expect first.text_at("items.0.id") == newer
+    expect sam.get("/drafts?from={first.text_at("next")}").text_at("items.0.id") == older
+
+    expect sam.delete("/drafts/{newer}").status() == 204
+    expect sam.get("/drafts").int_at("items.size") == 1
+    expect sam.delete("/drafts/{newer}").status() == 404
+    expect sam.put("/drafts/{newer}", json.encode(tax())).status() == 404
   })
 }

@@ -1,0 +1,17 @@
+// The query and the reply of every list that comes in pages.
+import json { Json }
+import server/http
+import server/store
+
+pub type PageSize = Int where 1 <= it <= 200
+
+// `from` is the previous page's `next`.
+pub data PageQuery { from: Text = "", limit: PageSize = 50 }
+pub PageQuery is http.Query
+
+pub data Listing<T> { items: List<T>, next: Text? }
+pub Listing<T: Json> is Json { writes_null = true }
+
+pub fn listing<T: Owned>(take page: store.Page<T>) -> Listing<T> {
+  Listing { items: page.items, next: page.next }
+}
