@@ -11,11 +11,13 @@ import server/saved_state
 import ./access { Role }
 import ./routes/accounts
 import ./routes/drafts
+import ./routes/examples
 import ./state { database }
 
 fn add_routes(edit router: http.Router<Text>) {
   accounts.add_routes(edit router)
   drafts.add_routes(edit router)
+  examples.add_routes(edit router)
   router.health("/healthz", () => true)
 }
 

@@ -35,3 +35,9 @@ pub fn manager(name: Str) -> TestClient {
 pub fn new_draft(client: TestClient, definition: Definition) -> Text {
   client.post("/drafts", json.encode(definition)).text_at("id")
 }
+
+// Returns the example's path.
+pub fn new_example(client: TestClient, id: Str, wage: Int, deduction: Int) -> Text {
+  body = json.object().put("wage", wage).put("deduction", deduction).finish()
+  "/drafts/{id}/examples/{client.post("/drafts/{id}/examples", body).text_at("id")}"
+}

@@ -3,10 +3,12 @@ import error
 import json { Json }
 import server/http { Created, Reply, Request, Response, SignedIn }
 import server/verbs { Verbs }
+import /src/access
 import /src/definition { Definition, Name, Period }
 import /src/draft { Draft }
 import /src/state { database }
 import /src/wage_table { Row, row_limit }
+import ./examples { ExampleView }
 import ./paging { Listing, PageQuery }
 
 pub fn add_routes(edit router: http.Router<Text>) {
@@ -31,11 +33,16 @@ fn list(_: SignedIn<Text>, request: Request, query: PageQuery) -> Listing<DraftS
   })
 }
 
-pub data DraftView { id: Text, revision: Int, definition: Definition }
+pub data DraftView { id: Text, revision: Int, definition: Definition, examples: List<ExampleView> }
 pub DraftView is Json
 
 pub fn view(id: Str, draft: Draft) -> DraftView {
-  DraftView { id, revision: draft.revision, definition: draft.definition }
+  DraftView {
+    id,
+    revision: draft.revision,
+    definition: draft.definition,
+    examples: examples.views(draft.examples, draft.definition.formula),
+  }
 }
 
 fn create(caller: SignedIn<Text>, request: Request, definition: Definition) -> Response {
@@ -60,8 +67,9 @@ fn revise(caller: SignedIn<Text>, request: Request, id: Str, definition: Definit
 }
 
 fn delete(caller: SignedIn<Text>, request: Request, id: Str) -> Response {
-  database.write(request, caller, (state, _) => {
-    if not state.drafts.has(id) { fail error.not_found() }
+  database.write(request, caller, (state, tx) => {
+    draft = error.found(state.drafts.get(id))
+    for _, example in draft.examples { access.check_may_remove(tx.role, example) }
     state.drafts.remove(id)
     http.empty(204)
   })
