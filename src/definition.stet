@@ -28,3 +28,8 @@ pub data Definition {
 }
 
 pub Definition is Json
+
+// The tables that share a name and a period follow one another, as editions of one series.
+pub data Series { name: Name, period: Period }
+
+pub fn Definition.series(self) -> Series { Series { name: @name, period: @period } }

@@ -37,6 +37,7 @@ const millionths = 1_000_000
 // The formula's own deduction, which a table's rows approximate. The steps come in the order of the
 // Formula's fields, and nothing is rounded before its `rounding`.
 pub fn Formula.deduction(self, wage: Cents) -> Cents {
+  claim never panics
   claim result == @due(wage)
   claim result <= wage
   claim if @deduction_cap is some(cap) { result <= cap }

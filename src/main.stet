@@ -3,6 +3,8 @@
 import cores
 import settings
 import system
+import tzdata
+import zone { Zone }
 import server/auth
 import server/config
 import server/http
@@ -12,12 +14,16 @@ import ./access { Role }
 import ./routes/accounts
 import ./routes/drafts
 import ./routes/examples
+import ./routes/releases
+import ./routes/tables
 import ./state { database }
 
 fn add_routes(edit router: http.Router<Text>) {
   accounts.add_routes(edit router)
   drafts.add_routes(edit router)
   examples.add_routes(edit router)
+  releases.add_routes(edit router)
+  tables.add_routes(edit router)
   router.health("/healthz", () => true)
 }
 
@@ -30,6 +36,8 @@ fn main() {
   system.private_file_modes()  // so that this machine's other users can't read what it saves
   host = settings.host("HOST") else "127.0.0.1"
   port = settings.port("PORT") else 8080
+  time_zone =
+    settings.parsed("TIME_ZONE", tzdata.load, "a name such as Europe/Dublin") else Zone.new_utc()
 
   http_config = http.Config {
     max_body: 65_536,
@@ -39,7 +47,7 @@ fn main() {
 
   // Check the settings first, since opening the data may upgrade it, and that can't be undone.
   http_config.validate(host)
-  with saved_state.Store = database.open() {
+  with settings.Given = settings.give(time_zone), saved_state.Store = database.open() {
     members.add_admin_from_env("ADMIN_NAME", "ADMIN_PASSWORD", database, role: Role.admin.rank)
     cores.each(config.core_count(port), _ => {
       http.serve(

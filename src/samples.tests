@@ -1,4 +1,5 @@
 // Values that several modules' tests use.
+import time
 import ./definition { Definition }
 import ./formula { Allowance, Formula, Percent, Rate, Rounding, RoundingMode }
 import ./money { Cents, WageRange }
@@ -54,3 +55,5 @@ pub fn Sketch.definition(self) -> Definition {
     permitted_error: @permitted_error,
   }
 }
+
+pub fn date(text: Str) -> time.Date { time.Date.parse(text) else panic("that isn't a date") }

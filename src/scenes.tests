@@ -5,8 +5,14 @@ import server/scenarios { Reply, TestClient, anonymous, as_user }
 import ./definition { Definition }
 import ./main
 
-pub fn with_server(scene: fn()) {
-  scenarios.run(main.main, settings: ["ADMIN_NAME=ada", "ADMIN_PASSWORD=ada password"], scene)
+pub fn with_server(scene: fn()) { with_server_in("UTC", scene) }
+
+pub fn with_server_in(time_zone: Str, scene: fn()) {
+  scenarios.run(
+    main.main,
+    settings: ["ADMIN_NAME=ada", "ADMIN_PASSWORD=ada password", "TIME_ZONE={time_zone}"],
+    scene,
+  )
 }
 
 pub fn session(name: Str) -> TestClient {
@@ -40,4 +46,9 @@ pub fn new_draft(client: TestClient, definition: Definition) -> Text {
 pub fn new_example(client: TestClient, id: Str, wage: Int, deduction: Int) -> Text {
   body = json.object().put("wage", wage).put("deduction", deduction).finish()
   "/drafts/{id}/examples/{client.post("/drafts/{id}/examples", body).text_at("id")}"
+}
+
+pub fn release_for(client: TestClient, id: Str, payday: Str, revision: Int = 1) -> Reply {
+  body = json.object().put("revision", revision).put("payday", payday).finish()
+  client.post("/drafts/{id}/release", body)
 }

@@ -1,14 +1,36 @@
 // The stored data, and the rules that every change to it follows.
+import time { Date }
 import server/saved_state { Tx }
 import server/store
 import ./access
+import ./calendar
+import ./definition { Series }
 import ./draft { Draft }
 import ./example { Example }
+import ./release { Release }
 
-pub type State { pub drafts: store.Table<Text, Draft> = store.Table() }
+// A key is a name, a period, a payday and an edition.
+pub data ReleaseIndexes { timeline: store.Index<(Text, Text, Date, Int)> }
+
+pub ReleaseIndexes is store.Indexes<Text, Release> {
+  fn add_keys(edit self, _id: Text, released: Release) {
+    series = released.content.definition.series()
+    @timeline.add_unique((series.name, series.period.name, released.payday, released.edition))
+  }
+}
+
+pub type State {
+  pub drafts: store.Table<Text, Draft> = store.Table(),
+  pub releases: store.Table<Text, Release, store.InMemory, ReleaseIndexes> = store.Table(),
+}
+
 pub State is store.Tables
 
 pub const database = saved_state.Database<State>.new()
+
+pub fn State.edition_count(self, series: Series) -> Int {
+  @releases.all_by(it => it.timeline).under((series.name, series.period.name)).count()
+}
 
 const max_drafts = 10_000
 
@@ -16,7 +38,37 @@ pub State is saved_state.Stored {
   keeps_members = true
 
   fn rules(before: State, after: State, edit tx: Tx) {
-    State { drafts } = after  // A new table won't compile until it's listed here.
+    State { drafts, releases } = after  // A new table won't compile until it's listed here.
+
+    stays_released = releases.all_old_rows(before.releases, _ => false)
+    kept_stays_released = tx.keeps_rule("a released table never changes", stays_released)
+    proved require kept_stays_released
+
+    // A Release agrees with its own examples, so this stops one from leaving any behind.
+    matches_draft = releases.all_changes(before.releases, (id, _, new_release) => {
+      new_release is some(released)
+        and before.drafts.get(id) is some(draft)
+        and released.content.definition == draft.definition
+        and released.examples == draft.examples
+    })
+
+    kept_matches_draft =
+      tx.keeps_rule("a release has its draft's definition and examples", matches_draft)
+    proved require kept_matches_draft
+
+    today = calendar.today(tx.now)
+    is_in_future = releases.all_new_values(
+      before.releases,
+      released => released.payday,
+      payday => payday > today,
+    )
+    kept_is_in_future = tx.keeps_rule("a release is for a future payday", is_in_future)
+    proved require kept_is_in_future
+
+    tx.guard_rule(
+      "only a manager releases a table",
+      access.is_manager(tx.role) or releases.size() == before.releases.size(),
+    )
 
     approvals_are_kept = drafts.all_changes(before.drafts, (_, old_draft, new_draft) => {
       approvals(old_draft) == approvals(new_draft)

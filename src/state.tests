@@ -1,7 +1,11 @@
 // These tests break each rule in `State.rules` on purpose. The routes never do, so nothing else
 // would notice if a rule were weakened.
+import settings
+import zone { Zone }
 import ./access { Role }
-import ./samples { tax }
+import ./samples { date, tax }
+
+with settings.Given = settings.give(Zone.new_utc())
 
 fn draft_with_example(approved_by: Text?) -> Draft {
   var draft = Draft(tax())
@@ -9,12 +13,24 @@ fn draft_with_example(approved_by: Text?) -> Draft {
   draft
 }
 
+fn released(draft: Draft, payday: Str = "2027-04-01", edition: Int = 2) -> Release {
+  order = release.Order { revision: draft.revision, payday: date(payday) }
+  release.from_draft(draft, order, edition, date("2027-01-01"), "meg") catch refusal {
+    panic("{refusal}")
+  }
+}
+
 fn is_allowed(role: Role, change: fn(edit State)) -> Bool {
   var before = State {}
   before.drafts.insert("proposed", draft_with_example(none))
   before.drafts.insert("approved", draft_with_example("meg"))
 
-  var after = copy before, tx = saved_state.fake_tx("someone", Moment.epoch(), role.rank)
+  // It keeps its draft here, so that an edit of it breaks just one rule.
+  before.drafts.insert("released", Draft(tax()))
+  before.releases.insert("released", released(Draft(tax()), edition: 1))
+
+  var after = copy before
+  var tx = saved_state.fake_tx("someone", date("2027-03-01").start_of_day(), role.rank)
   change(edit after)
   saved_state.run_rules(before, after, edit tx)
   tx.broken_rule is none
@@ -30,6 +46,32 @@ test "only a manager changes which examples are approved" {
   expect needs_a_manager(state => state.drafts.put("approved", draft_with_example(none)))
   expect needs_a_manager(state => state.drafts.remove("approved"))
   expect is_allowed(:specialist, state => state.drafts.remove("proposed"))
+}
+
+test "only a manager releases a table" {
+  expect needs_a_manager(
+    state => state.releases.insert("approved", released(draft_with_example("meg")))
+  )
+}
+
+test "a released table never changes" {
+  expect not is_allowed(:admin, state => state.releases.remove("released"))
+  expect not is_allowed(:admin, state => state.releases.put("released", released(Draft(tax()))))
+}
+
+test "a release has its draft's definition and examples" {
+  var wider = draft_with_example("meg")
+  wider.revise(definition.Definition { ..tax(), permitted_error: 2_000 })
+  for draft in [Draft(tax()), wider] {
+    expect not is_allowed(:manager, state => state.releases.insert("approved", released(draft)))
+  }
+
+  expect not is_allowed(:manager, state => state.releases.insert("new", released(Draft(tax()))))
+}
+
+test "a release is for a future payday" {
+  late = released(draft_with_example("meg"), "2027-03-01")
+  expect not is_allowed(:manager, state => state.releases.insert("approved", late))
 }
 
 fn fill_drafts(edit state: State, size: Int) {

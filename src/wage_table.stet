@@ -1,4 +1,5 @@
 // Divides a range of wages into as few rows as the permitted error allows.
+import server/store
 import ./definition { Definition }
 import ./formula
 import ./money { Cents, WageRange }
@@ -21,6 +22,8 @@ pub type WageTable { pub readonly definition: Definition, pub readonly rows: Lis
     ends_are_accurate(@definition, row) and is_longest(@definition, row)
   }
 
+pub WageTable is store.Row, Equal
+
 // Each row begins one cent after the last, from the start of the range.
 spec fn is_unbroken(rows: [Row], wages: WageRange) -> Bool {
   every at, row in rows {
@@ -34,14 +37,15 @@ pub spec fn spans(rows: [Row], wages: WageRange) -> Bool {
 }
 
 spec fn ends_are_accurate(definition: Definition, row: Row) -> Bool {
-  row.deduction - definition.formula.due(row.from) <= definition.permitted_error
-    and definition.formula.due(row.to) - row.deduction <= definition.permitted_error
+  row.deduction - definition.formula.deduction(row.from) <= definition.permitted_error
+    and definition.formula.deduction(row.to) - row.deduction <= definition.permitted_error
 }
 
 // No single deduction would suit both the row's first wage and the wage after its last.
 spec fn is_longest(definition: Definition, row: Row) -> Bool {
-  rise = definition.formula.due(row.to + 1) - definition.formula.due(row.from)
-  row.to == definition.wages.to or rise > 2 * definition.permitted_error
+  if row.to >= definition.wages.to { return true }
+  rise = definition.formula.deduction(row.to + 1) - definition.formula.deduction(row.from)
+  rise > 2 * definition.permitted_error
 }
 
 pub spec fn is_accurate(definition: Definition, wage: Int, deduction: Int) -> Bool {

@@ -1,0 +1,71 @@
+// A table that has been released to clients.
+import json { Json }
+import time { Date }
+import server/store
+import ./draft { Draft }
+import ./example { Examples }
+import ./wage_table { Row, WageTable, row_limit }
+
+pub type Release {
+  pub readonly content: WageTable,
+  pub readonly examples: Examples,
+  pub readonly payday: Date,  // the first that it applies to
+  pub readonly edition: Int,  // counts the releases that share its name and period
+  pub readonly released_on: Date,
+  pub readonly released_by: Text,
+}
+  claim @released_on < @payday
+  claim every _, worked in @examples {
+    worked.approved_by is none
+      or worked.deduction == @content.definition.formula.deduction(worked.wage)
+  }
+
+pub Release is store.Row, Equal
+
+pub type Refusal = stale_revision | payday_not_in_future | example_disagrees | too_many_rows
+
+// What a manager asks for.
+pub data Order { revision: Int, payday: Date }
+pub Order is Json
+
+pub fn from_draft(draft: Draft, order: Order, edition: Int, today: Date, manager: Str) -> Release {
+  claim if succeeds {
+    result.content.definition == draft.definition
+      and result.examples == draft.examples
+      and order.revision == draft.revision
+      and result.payday == order.payday
+      and result.released_on == today
+  }
+
+  // A release is only refused for a reason that's true.
+  claim if fails Refusal.stale_revision { order.revision != draft.revision }
+  claim if fails Refusal.payday_not_in_future { order.payday <= today }
+  claim if fails Refusal.example_disagrees {
+    any _, worked in draft.examples {
+      worked.approved_by is not none
+        and worked.deduction != draft.definition.formula.due(worked.wage)
+    }
+  }
+
+  claim if fails Refusal.too_many_rows {
+    every rows: List<Row> {
+      if wage_table.is_acceptable(draft.definition, rows) { rows.size > row_limit }
+    }
+  }
+
+  if order.revision != draft.revision { fail Refusal.stale_revision }
+  if order.payday <= today { fail Refusal.payday_not_in_future }
+  for _, worked in draft.examples {
+    if worked.blocks_release(draft.definition.formula) { fail Refusal.example_disagrees }
+  }
+
+  content = wage_table.build(draft.definition, row_limit) else fail Refusal.too_many_rows
+  Release {
+    content,
+    examples: draft.examples,
+    payday: order.payday,
+    edition,
+    released_on: today,
+    released_by: manager,
+  }
+}
