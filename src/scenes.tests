@@ -52,3 +52,8 @@ pub fn release_for(client: TestClient, id: Str, payday: Str, revision: Int = 1) 
   body = json.object().put("revision", revision).put("payday", payday).finish()
   client.post("/drafts/{id}/release", body)
 }
+
+// Returns the table's id.
+pub fn publish(client: TestClient, definition: Definition, payday: Str) -> Text {
+  release_for(client, new_draft(client, definition), payday).text_at("id")
+}

@@ -28,8 +28,21 @@ pub State is store.Tables
 
 pub const database = saved_state.Database<State>.new()
 
+// This is for an id that came from the store.
+pub fn State.release(self, id: Str) -> Release {
+  @releases.get(id) else panic("a released table is never removed")
+}
+
 pub fn State.edition_count(self, series: Series) -> Int {
   @releases.all_by(it => it.timeline).under((series.name, series.period.name)).count()
+}
+
+// Returns the id of the table to use on a payday. That's the one with the latest payday up to then,
+// and of several, the latest edition.
+pub fn State.in_force(self, series: Series, payday: Date) -> Text? {
+  (name, period) = (series.name, series.period.name)
+  so_far = @releases.all_by(it => it.timeline).under((name, period)).through((name, period, payday))
+  so_far.reversed().limit(1).keys().first()
 }
 
 const max_drafts = 10_000

@@ -12,8 +12,6 @@ pub const row_limit = 10_000
 // Both ends are included.
 pub data Row { from: Cents, to: Cents, deduction: Cents }
 
-pub fn Row.covers(self, wage: Int) -> Bool { @from <= wage <= @to }
-
 // These claims only look at the rows' ends, so that they can also be tested when a saved table is
 // read. The lemmas at the end of this file say what follows for every wage.
 pub type WageTable { pub readonly definition: Definition, pub readonly rows: List<Row> }
@@ -36,9 +34,10 @@ pub spec fn spans(rows: [Row], wages: WageRange) -> Bool {
   rows.size > 0 and is_unbroken(rows, wages) and rows[rows.size - 1].to == wages.to
 }
 
+// The deduction is also no more than the last wage owes, which keeps it under any cap.
 spec fn ends_are_accurate(definition: Definition, row: Row) -> Bool {
   row.deduction - definition.formula.deduction(row.from) <= definition.permitted_error
-    and definition.formula.deduction(row.to) - row.deduction <= definition.permitted_error
+    and 0 <= definition.formula.deduction(row.to) - row.deduction <= definition.permitted_error
 }
 
 // No single deduction would suit both the row's first wage and the wage after its last.
@@ -115,11 +114,42 @@ fn longest_row(definition: Definition, from: Cents) -> Row {
     if definition.formula.deduction(middle) <= limit { inside = middle } else { outside = middle }
   }
 
+  proof formula.higher_wage_never_owes_less(definition.formula, from, inside)
   Row { from, to: inside, deduction: (lowest + definition.formula.deduction(inside)) / 2 }
 }
 
+// Returns none if the wage is outside the table's range.
+pub fn WageTable.row_for(self, wage: Cents) -> Row? {
+  claim (result is not none) == (@definition.wages.from <= wage <= @definition.wages.to)
+  claim if result is some(row) { @rows.has(row) and row.from <= wage <= row.to }
+
+  row = try @rows.get(@rows.partition_point(earlier => earlier.to < wage))
+  if row.from <= wage { row } else { none }
+}
+
+pub data Lookup { row: Row, deduction: Cents }
+
+// A row near a wage of 0 may deduct more than its lowest wages, which then lose only what was
+// earned.
+pub fn WageTable.look_up(self, wage: Cents) -> Lookup? {
+  claim result?.row == @row_for(wage)
+  claim if result is some(found) {
+    is_accurate(@definition, wage, found.deduction)
+      and (found.deduction == found.row.deduction or found.row.deduction > wage)
+  }
+
+  claim if result is some(found) { found.deduction <= wage }
+  claim if result is some(found) and @definition.formula.deduction_cap is some(cap) {
+    found.deduction <= found.row.deduction <= cap
+  }
+
+  row = try @row_for(wage)
+  proof each_wage_is_within_the_error(self, row, wage)
+  Lookup { row, deduction: min(row.deduction, wage) }
+}
+
 pub proof fn each_wage_is_in_one_row(built: WageTable, wage: Cents) {
-  claim built.rows.count(row => row.covers(wage))
+  claim built.rows.count(row => row.from <= wage <= row.to)
     == if built.definition.wages.from <= wage <= built.definition.wages.to { 1 } else { 0 }
 
   count_in_first_rows(built.rows, built.definition.wages, wage, built.rows.size)

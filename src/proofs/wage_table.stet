@@ -17,7 +17,7 @@ proof fn stays_ahead(definition: Definition, rows: [Row], other: [Row], at: Int)
 
 proof fn count_in_first_rows(rows: [Row], wages: WageRange, wage: Cents, size: Int) {
   require is_unbroken(rows, wages), 1 <= size <= rows.size
-  claim rows[..size].count(row => row.covers(wage))
+  claim rows[..size].count(row => row.from <= wage <= row.to)
     == if wages.from <= wage <= rows[size - 1].to { 1 } else { 0 }
 
   if size > 1 { count_in_first_rows(rows, wages, wage, size - 1) }

@@ -6,14 +6,19 @@ import json { Json }
 import time { Date }
 import server/http { Anyone, Request }
 import server/verbs { Verbs }
-import /src/definition { Name, Period }
+import /src/definition { Name, Period, Series }
 import /src/formula { Formula }
 import /src/money { Cents, WageRange }
 import /src/release { Release }
 import /src/state { database }
 import /src/wage_table { Row }
+import ./paging { Listing, PageQuery }
 
-pub fn add_routes(edit router: http.Router<Text>) { router.read("GET /tables/:id", show) }
+pub fn add_routes(edit router: http.Router<Text>) {
+  router.read("GET /tables", list)
+  router.read("GET /tables/:id", show)
+  router.read("GET /lookup", look_up)
+}
 
 pub data TableSummary {
   id: Text,
@@ -44,6 +49,12 @@ pub fn summary(id: Str, released: Release) -> TableSummary {
   }
 }
 
+fn list(_: Anyone, request: Request, query: PageQuery) -> Listing<TableSummary> {
+  database.read(request, state => {
+    paging.listing(state.releases.all_by(it => it.timeline).page(query.from, query.limit, summary))
+  })
+}
+
 data TableView is Json { summary: format.Flat<TableSummary>, formula: Formula, rows: List<Row> }
 
 fn show(_: Anyone, request: Request, id: Str) -> TableView {
@@ -54,5 +65,19 @@ fn show(_: Anyone, request: Request, id: Str) -> TableView {
       formula: released.content.definition.formula,
       rows: released.content.rows,
     }
+  })
+}
+
+data Question is http.Query { name: Name, period: Period, payday: Date, wage: Cents }
+data Answer is Json { table_id: Text, row: Row, deduction: Cents }
+
+fn look_up(_: Anyone, request: Request, question: Question) -> Answer {
+  database.read(request, state => {
+    series = Series { name: question.name, period: question.period }
+    table_id = state.in_force(series, question.payday)
+      else fail error.new(404, "No such table is in force on that payday.", code: "no_table")
+    found = state.release(table_id).content.look_up(question.wage)
+      else fail error.new(422, "That wage is outside the table's range.", code: "wage_out_of_range")
+    Answer { table_id, row: found.row, deduction: found.deduction }
   })
 }
