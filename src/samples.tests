@@ -3,6 +3,7 @@ import time
 import ./definition { Definition }
 import ./formula { Allowance, Formula, Percent, Rate, Rounding, RoundingMode }
 import ./money { Cents, WageRange }
+import ./wage_table { WageTable }
 
 // A weekly tax on pay over $200, for wages of up to $1,000, to within $10.
 pub fn tax(percent: Percent = 20) -> Definition {
@@ -57,3 +58,7 @@ pub fn Sketch.definition(self) -> Definition {
 }
 
 pub fn date(text: Str) -> time.Date { time.Date.parse(text) else panic("that isn't a date") }
+
+pub fn table_of(definition: Definition) -> WageTable {
+  wage_table.build(definition, 1_000) else panic("there are too many rows")
+}

@@ -122,7 +122,11 @@ fn longest_row(definition: Definition, from: Cents) -> Row {
 pub fn WageTable.row_for(self, wage: Cents) -> Row? {
   claim (result is not none) == (@definition.wages.from <= wage <= @definition.wages.to)
   claim if result is some(row) { @rows.has(row) and row.from <= wage <= row.to }
+  claim every row in @rows {
+    if row.from <= wage <= row.to { result == row }
+  }
 
+  proof rows_are_in_order(@rows, @definition.wages, @rows.size)
   row = try @rows.get(@rows.partition_point(earlier => earlier.to < wage))
   if row.from <= wage { row } else { none }
 }

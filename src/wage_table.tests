@@ -1,9 +1,7 @@
 import ./formula { Formula, Rounding }
 import ./samples { Sketch, tax }
 
-fn rows_of(definition: Definition) -> List<Row> {
-  (build(definition, 1_000) else panic("there are too many rows")).rows
-}
+fn rows_of(definition: Definition) -> List<Row> { samples.table_of(definition).rows }
 
 test "a row lasts until the formula has risen by twice the permitted error" {
   expect rows_of(Definition { ..tax(), wages: WageRange { from: 0, to: 45_000 } }) == [

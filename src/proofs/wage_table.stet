@@ -22,3 +22,12 @@ proof fn count_in_first_rows(rows: [Row], wages: WageRange, wage: Cents, size: I
 
   if size > 1 { count_in_first_rows(rows, wages, wage, size - 1) }
 }
+
+proof fn rows_are_in_order(rows: [Row], wages: WageRange, size: Int) {
+  require is_unbroken(rows, wages), 0 <= size <= rows.size
+  claim every later in 0..size {
+    every earlier in 0..later { rows[earlier].to < rows[later].from }
+  }
+
+  if size > 0 { rows_are_in_order(rows, wages, size - 1) }
+}
