@@ -12,6 +12,7 @@ import server/members
 import server/saved_state
 import ./access { Role }
 import ./routes/accounts
+import ./routes/corrections
 import ./routes/drafts
 import ./routes/examples
 import ./routes/releases
@@ -24,6 +25,7 @@ fn add_routes(edit router: http.Router<Text>) {
   examples.add_routes(edit router)
   releases.add_routes(edit router)
   tables.add_routes(edit router)
+  corrections.add_routes(edit router)
   router.health("/healthz", () => true)
 }
 

@@ -4,6 +4,7 @@ import time { Date }
 import server/store
 import ./draft { Draft }
 import ./example { Examples }
+import ./notice { Reason }
 import ./wage_table { Row, WageTable, row_limit }
 
 pub type Release {
@@ -24,8 +25,8 @@ pub Release is store.Row, Equal
 
 pub type Refusal = stale_revision | payday_not_in_future | example_disagrees | too_many_rows
 
-// What a manager asks for.
-pub data Order { revision: Int, payday: Date }
+// What a manager asks for. The reason goes on the notice, if the table replaces another.
+pub data Order { revision: Int, payday: Date, reason: Reason = "" }
 pub Order is Json
 
 pub fn from_draft(draft: Draft, order: Order, edition: Int, today: Date, manager: Str) -> Release {

@@ -7,6 +7,7 @@ import ./calendar
 import ./definition { Series }
 import ./draft { Draft }
 import ./example { Example }
+import ./notice { Notice }
 import ./release { Release }
 
 // A key is a name, a period, a payday and an edition.
@@ -19,9 +20,19 @@ pub ReleaseIndexes is store.Indexes<Text, Release> {
   }
 }
 
+// A key is the old table's id and the new one's.
+pub data NoticeIndexes { tables: store.Index<(Text, Text)> }
+
+pub NoticeIndexes is store.Indexes<Text, Notice> {
+  fn add_keys(edit self, _id: Text, notice: Notice) {
+    @tables.add_unique((notice.old_table, notice.new_table))
+  }
+}
+
 pub type State {
   pub drafts: store.Table<Text, Draft> = store.Table(),
   pub releases: store.Table<Text, Release, store.InMemory, ReleaseIndexes> = store.Table(),
+  pub notices: store.Table<Text, Notice, store.InMemory, NoticeIndexes> = store.Table(),
 }
 
 pub State is store.Tables
@@ -45,13 +56,25 @@ pub fn State.in_force(self, series: Series, payday: Date) -> Text? {
   so_far.reversed().limit(1).keys().first()
 }
 
+// Returns the id of the next table that will come into force after a payday.
+pub fn State.next_in_force(self, series: Series, payday: Date) -> Text? {
+  (name, period) = (series.name, series.period.name)
+  later = @releases.all_by(it => it.timeline).under((name, period)).after((name, period, payday))
+  @in_force(series, @release(try later.limit(1).keys().first()).payday)
+}
+
+fn State.has_notice(self, old_table: Str, new_table: Str) -> Bool {
+  @notices.count_by(it => it.tables, (old_table, new_table)) == 1
+}
+
 const max_drafts = 10_000
 
 pub State is saved_state.Stored {
   keeps_members = true
 
   fn rules(before: State, after: State, edit tx: Tx) {
-    State { drafts, releases } = after  // A new table won't compile until it's listed here.
+    // A new table won't compile until it's listed here.
+    State { drafts, releases, notices } = after
 
     stays_released = releases.all_old_rows(before.releases, _ => false)
     kept_stays_released = tx.keeps_rule("a released table never changes", stays_released)
@@ -82,6 +105,22 @@ pub State is saved_state.Stored {
       "only a manager releases a table",
       access.is_manager(tx.role) or releases.size() == before.releases.size(),
     )
+
+    is_announced = releases.all_changes(before.releases, (id, _, new_release) => {
+      released = new_release else return true
+      (series, payday) = (released.content.definition.series(), released.payday)
+      if before.in_force(series, payday) is some(replaced) and not after.has_notice(replaced, id) {
+        return false
+      }
+
+      after.has_notice(id, before.next_in_force(series, payday) else return true)
+    })
+
+    tx.guard_rule("there's a notice whenever one table replaces another", is_announced)
+
+    stays_issued = notices.all_old_rows(before.notices, _ => false)
+    kept_stays_issued = tx.keeps_rule("a notice never changes", stays_issued)
+    proved require kept_stays_issued
 
     approvals_are_kept = drafts.all_changes(before.drafts, (_, old_draft, new_draft) => {
       approvals(old_draft) == approvals(new_draft)

@@ -20,14 +20,23 @@ fn released(draft: Draft, payday: Str = "2027-04-01", edition: Int = 2) -> Relea
   }
 }
 
+fn levy() -> definition.Definition { definition.Definition { ..tax(), name: "levy" } }
+
+fn add_notice(edit state: State, old_table: Str, new_table: Str) {
+  notice = Notice { old_table, new_table, issued_on: date("2027-03-01"), reason: "" }
+  state.notices.insert("{old_table} to {new_table}", notice)
+}
+
 fn is_allowed(role: Role, change: fn(edit State)) -> Bool {
   var before = State {}
   before.drafts.insert("proposed", draft_with_example(none))
   before.drafts.insert("approved", draft_with_example("meg"))
+  before.drafts.insert("correction", Draft(levy()))
 
   // It keeps its draft here, so that an edit of it breaks just one rule.
-  before.drafts.insert("released", Draft(tax()))
-  before.releases.insert("released", released(Draft(tax()), edition: 1))
+  before.drafts.insert("released", Draft(levy()))
+  before.releases.insert("released", released(Draft(levy()), edition: 1))
+  add_notice(edit before, "older", "released")
 
   var after = copy before
   var tx = saved_state.fake_tx("someone", date("2027-03-01").start_of_day(), role.rank)
@@ -56,7 +65,10 @@ test "only a manager releases a table" {
 
 test "a released table never changes" {
   expect not is_allowed(:admin, state => state.releases.remove("released"))
-  expect not is_allowed(:admin, state => state.releases.put("released", released(Draft(tax()))))
+  expect not is_allowed(:admin, state => {
+    state.releases.put("released", released(Draft(levy())))
+    add_notice(edit state, "released", "released")
+  })
 }
 
 test "a release has its draft's definition and examples" {
@@ -72,6 +84,23 @@ test "a release has its draft's definition and examples" {
 test "a release is for a future payday" {
   late = released(draft_with_example("meg"), "2027-03-01")
   expect not is_allowed(:manager, state => state.releases.insert("approved", late))
+}
+
+test "there's a notice whenever one table replaces another" {
+  (payday, old_table, new_table) = each(
+    ("2027-03-31", "correction", "released"),
+    ("2027-04-01", "released", "correction"),
+    ("2027-04-02", "released", "correction"),
+  )
+  is_announced = each(false, true)
+  expect is_announced == is_allowed(:manager, state => {
+    state.releases.insert("correction", released(Draft(levy()), payday))
+    if is_announced { add_notice(edit state, old_table, new_table) }
+  })
+}
+
+test "a notice never changes" {
+  expect not is_allowed(:admin, state => state.notices.remove("older to released"))
 }
 
 fn fill_drafts(edit state: State, size: Int) {

@@ -1,11 +1,13 @@
 // The route with which a manager turns a draft into a published table.
 import error
 import server/http { Created, Reply, Request, Response }
+import server/saved_state { Tx }
 import server/verbs { Verbs }
 import /src/access { Manager }
 import /src/calendar
-import /src/release { Order, Refusal }
-import /src/state { database }
+import /src/notice { Notice, Reason }
+import /src/release { Order, Refusal, Release }
+import /src/state { State, database }
 import ./drafts
 import ./tables
 
@@ -28,11 +30,29 @@ fn release_draft(caller: Manager, request: Request, id: Str, order: Order) -> Re
       fail explain(refusal)
     }
 
+    announce(edit state, edit tx, id, released, order.reason)
     state.drafts.remove(id)
     state.releases.insert(id, released)
     Created(tables.summary(id, released)).respond()
   })
 }
+
+// Call this before the release is saved, while the table that it replaces is still in force.
+fn announce(edit state: State, edit tx: Tx, id: Str, released: Release, reason: Reason) {
+  (series, issued_on) = (released.content.definition.series(), released.released_on)
+  if state.in_force(series, released.payday) is some(old_table) {
+    state.notices.insert(tx.new_id(), Notice { old_table, new_table: id, issued_on, reason })
+  }
+
+  // A table that's already released for a later payday now follows this one, so the changes that
+  // clients were told to expect on that day are out of date.
+  if state.next_in_force(series, released.payday) is some(new_table) {
+    notice = Notice { old_table: id, new_table, issued_on, reason: reissued }
+    state.notices.insert(tx.new_id(), notice)
+  }
+}
+
+const reissued: Reason = "Reissued, because the table before this payday has been corrected."
 
 fn explain(refusal: Refusal) -> error.Error {
   match refusal {

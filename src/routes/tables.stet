@@ -55,13 +55,19 @@ fn list(_: Anyone, request: Request, query: PageQuery) -> Listing<TableSummary> 
   })
 }
 
-data TableView is Json { summary: format.Flat<TableSummary>, formula: Formula, rows: List<Row> }
+data TableView is Json {
+  summary: format.Flat<TableSummary>,
+  corrections: List<Text>,  // the ids of the notices in which another table replaces this one
+  formula: Formula,
+  rows: List<Row>,
+}
 
 fn show(_: Anyone, request: Request, id: Str) -> TableView {
   database.read(request, state => {
     released = error.found(state.releases.get(id))
     TableView {
       summary: format.Flat(summary(id, released)),
+      corrections: state.notices.all_by(it => it.tables).under(id).keys(),
       formula: released.content.definition.formula,
       rows: released.content.rows,
     }

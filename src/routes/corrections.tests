@@ -1,0 +1,71 @@
+import tasks
+import server/scenarios { anonymous }
+import /src/definition { Definition }
+import /src/formula { Formula }
+import /src/samples { tax }
+import /src/scenes { manager, new_draft, publish, release_for, with_server }
+
+with scenarios
+
+// Each notice's old and new table, in the order that they were issued.
+fn replacements() -> List<(Text, Text)> {
+  notices = anonymous().get("/corrections")
+  List
+    .filled_by(notices.int_at("items.size"), at => {
+      (notices.text_at("items.{at}.old_table.id"), notices.text_at("items.{at}.new_table.id"))
+    })
+    .reversed()
+}
+
+test "a correction tells clients which wages changed, and by how much" {
+  with_server(() => {
+    meg = manager("meg")
+    first = publish(meg, tax(), "2027-04-02")
+    _ = publish(meg, Definition { ..tax(), period: :monthly }, "2027-04-02")
+    expect replacements().is_empty()
+
+    capped = Definition { ..tax(), formula: Formula { ..tax().formula, deduction_cap: 15_000 } }
+    second = new_draft(meg, capped)
+    order = `{"revision":1,"payday":"2027-04-09","reason":"The cap was left out."}`
+    expect meg.post("/drafts/{second}/release", order).status() == 201
+    expect replacements() == [(first, second)]
+
+    notice_id = anonymous().get("/tables/{first}").text_at("corrections.0")
+    notice = anonymous().get("/corrections/{notice_id}")
+    expect notice.text_at("reason") == "The cap was left out."
+    expect notice.text_at("new_table.payday") == "2027-04-09"
+    expect notice.json_at("changes")
+      == `[{"from":90033,"to":100000,"old_deduction":15003,"new_deduction":14503,"difference":-500}]`
+  })
+}
+
+test "correcting this year's table reissues the notice for next year's" {
+  with_server(() => {
+    meg = manager("meg")
+    current = publish(meg, tax(20), "2027-04-02")
+    mistaken = publish(meg, tax(52), "2028-04-07")
+    next = publish(meg, tax(25), "2028-04-07")
+    corrected = publish(meg, tax(21), "2027-05-07")
+    expect replacements()
+      == [(current, mistaken), (mistaken, next), (current, corrected), (corrected, next)]
+  })
+}
+
+test "when two corrections are released at once, the second is compared with the first" {
+  with_server(() => {
+    managers = [manager("meg"), manager("mo")]
+    first = publish(managers[0], tax(20), "2027-04-02")
+    ids = [new_draft(managers[0], tax(21)), new_draft(managers[1], tax(22))]
+    replies = simulate(
+      only: [],
+      () => tasks.map_index(2, at => release_for(managers[at], ids[at], "2027-04-02")),
+    )
+    (second, third) = if replies[0].int_at("edition") == 2 {
+      (ids[0], ids[1])
+    } else {
+      (ids[1], ids[0])
+    }
+
+    expect replacements() == [(first, second), (second, third)]
+  })
+}
