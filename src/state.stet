@@ -6,7 +6,7 @@ import ./access
 import ./calendar
 import ./definition { Series }
 import ./draft { Draft }
-import ./example { Example }
+import ./example { Example, Examples }
 import ./notice { Notice }
 import ./release { Release }
 
@@ -123,7 +123,7 @@ pub State is saved_state.Stored {
     proved require kept_stays_issued
 
     approvals_are_kept = drafts.all_changes(before.drafts, (_, old_draft, new_draft) => {
-      approvals(old_draft) == approvals(new_draft)
+      keeps_approvals(before, old_draft, new_draft)
     })
 
     tx.guard_rule(
@@ -139,6 +139,14 @@ pub State is saved_state.Stored {
   }
 }
 
-fn approvals(draft: Draft?) -> List<Example> {
-  (draft else return []).examples.values().filter(example => example.is_approved())
+// A new draft has no approvals, apart from those of the table that it's a copy of.
+fn keeps_approvals(before: State, old_draft: Draft?, new_draft: Draft?) -> Bool {
+  approvals = new_draft.map(draft => approved(draft.examples)) else []
+  if old_draft is some(draft) { return approvals == approved(draft.examples) }
+  table_id = new_draft?.copied_from else return approvals.is_empty()
+  approvals == approved(before.release(table_id).examples)
+}
+
+fn approved(examples: Examples) -> List<Example> {
+  examples.values().filter(example => example.is_approved())
 }

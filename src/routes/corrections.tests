@@ -1,9 +1,12 @@
+import json
 import tasks
 import server/scenarios { anonymous }
 import /src/definition { Definition }
 import /src/formula { Formula }
 import /src/samples { tax }
-import /src/scenes { manager, new_draft, publish, release_for, with_server }
+import /src/scenes {
+  manager, new_draft, new_example, publish, release_for, specialist, with_server,
+}
 
 with scenarios
 
@@ -36,6 +39,26 @@ test "a correction tells clients which wages changed, and by how much" {
     expect notice.text_at("new_table.payday") == "2027-04-09"
     expect notice.json_at("changes")
       == `[{"from":90033,"to":100000,"old_deduction":15003,"new_deduction":14503,"difference":-500}]`
+  })
+}
+
+test "a copy of a released table is held to its approved examples" {
+  with_server(() => {
+    (sam, meg) = (specialist("sam"), manager("meg"))
+    first = new_draft(sam, tax(20))
+    example_id = meg.post("{new_example(sam, first, 50_000, 6_000)}/approve", "").text_at("id")
+    _ = release_for(meg, first, "2027-04-02")
+
+    copied = sam.post("/tables/{first}/drafts", "")
+    expect copied.json_at("definition") == json.encode(tax(20))
+    second = copied.text_at("id")
+    _ = sam.put("/drafts/{second}", json.encode(tax(21)))
+    expect release_for(meg, second, "2027-04-02", revision: 2).text_at("error")
+      == "example_disagrees"
+
+    expect meg.delete("/drafts/{second}/examples/{example_id}").status() == 204
+    expect release_for(meg, second, "2027-04-02", revision: 2).status() == 201
+    expect replacements() == [(first, second)]
   })
 }
 

@@ -18,6 +18,7 @@ pub fn add_routes(edit router: http.Router<Text>) {
   router.write("PUT /drafts/:id", revise)
   router.write("DELETE /drafts/:id", delete)
   router.read("GET /drafts/:id/rows", preview)
+  router.write("POST /tables/:id/drafts", copy_table)
 }
 
 data DraftSummary is Json { id: Text, revision: Int, name: Name, period: Period }
@@ -33,13 +34,19 @@ fn list(_: SignedIn<Text>, request: Request, query: PageQuery) -> Listing<DraftS
   })
 }
 
-pub data DraftView { id: Text, revision: Int, definition: Definition, examples: List<ExampleView> }
-pub DraftView is Json
+data DraftView is Json {
+  id: Text,
+  revision: Int,
+  copied_from: Text?,
+  definition: Definition,
+  examples: List<ExampleView>,
+}
 
-pub fn view(id: Str, draft: Draft) -> DraftView {
+fn view(id: Str, draft: Draft) -> DraftView {
   DraftView {
     id,
     revision: draft.revision,
+    copied_from: draft.copied_from,
     definition: draft.definition,
     examples: examples.views(draft.examples, draft.definition.formula),
   }
@@ -50,6 +57,14 @@ fn create(caller: SignedIn<Text>, request: Request, definition: Definition) -> R
     (id, draft) = (tx.new_id(), Draft(definition))
     state.drafts.insert(id, draft)
     Created(view(id, draft)).respond()
+  })
+}
+
+fn copy_table(caller: SignedIn<Text>, request: Request, id: Str) -> Response {
+  database.write(request, caller, (state, tx) => {
+    (draft_id, draft) = (tx.new_id(), Draft.copy_of(id, error.found(state.releases.get(id))))
+    state.drafts.insert(draft_id, draft)
+    Created(view(draft_id, draft)).respond()
   })
 }
 
