@@ -3,10 +3,11 @@ import error
 import format
 import json { Json }
 import time { Date }
-import server/http { Anyone, Request }
+import server/http { Anyone, Request, Response }
 import server/verbs { Verbs }
 import /src/changes { Change }
 import /src/notice { Notice }
+import /src/printing
 import /src/state { State, database }
 import ./paging { Listing, PageQuery }
 import ./tables { TableSummary }
@@ -14,6 +15,7 @@ import ./tables { TableSummary }
 pub fn add_routes(edit router: http.Router<Text>) {
   router.read("GET /corrections", list)
   router.read("GET /corrections/:id", show)
+  router.read("GET /corrections/:id/print", print)
 }
 
 data NoticeSummary is Json {
@@ -53,4 +55,13 @@ fn show(_: Anyone, request: Request, id: Str) -> NoticeView {
       changes: changes.between(before.content, after.content),
     }
   })
+}
+
+fn print(_: Anyone, request: Request, id: Str) -> Response {
+  page = database.read(request, state => {
+    notice = error.found(state.notices.get(id))
+    printing.notice_page(notice, state.release(notice.old_table), state.release(notice.new_table))
+  })
+
+  http.text(200, page)
 }

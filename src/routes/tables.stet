@@ -4,11 +4,12 @@ import error
 import format
 import json { Json }
 import time { Date }
-import server/http { Anyone, Request }
+import server/http { Anyone, Request, Response }
 import server/verbs { Verbs }
 import /src/definition { Name, Period, Series }
 import /src/formula { Formula }
 import /src/money { Cents, WageRange }
+import /src/printing
 import /src/release { Release }
 import /src/state { database }
 import /src/wage_table { Row }
@@ -17,6 +18,7 @@ import ./paging { Listing, PageQuery }
 pub fn add_routes(edit router: http.Router<Text>) {
   router.read("GET /tables", list)
   router.read("GET /tables/:id", show)
+  router.read("GET /tables/:id/print", print)
   router.read("GET /lookup", look_up)
 }
 
@@ -72,6 +74,16 @@ fn show(_: Anyone, request: Request, id: Str) -> TableView {
       rows: released.content.rows,
     }
   })
+}
+
+fn print(_: Anyone, request: Request, id: Str) -> Response {
+  page = database.read(request, state => {
+    notices = state.notices.all_by(it => it.tables).under(id).values()
+    successors = notices.map(notice => state.release(notice.new_table))
+    printing.table_page(error.found(state.releases.get(id)), successors)
+  })
+
+  http.text(200, page)
 }
 
 data Question is http.Query { name: Name, period: Period, payday: Date, wage: Cents }

@@ -1,0 +1,70 @@
+import server/scenarios { anonymous }
+import ./definition { Definition }
+import ./money { WageRange }
+import ./samples { tax }
+import ./scenes { manager, new_draft, publish, with_server }
+
+expect [0, 5, -5, 123_456_789].map(amount) == ["0.00", "0.05", "-0.05", "1,234,567.89"]
+
+fn latest_notice() -> Text {
+  id = anonymous().get("/corrections").text_at("items.0.id")
+  anonymous().get("/corrections/{id}/print").body
+}
+
+test "a table and its correction are printed" with scenarios {
+  with_server(() => {
+    meg = manager("meg")
+    id = publish(
+      meg,
+      Definition { ..tax(20), wages: WageRange { from: 0, to: 40_000 } },
+      "2027-04-02",
+    )
+    _ = publish(
+      meg,
+      Definition { ..tax(25), wages: WageRange { from: 1_000, to: 41_000 } },
+      "2027-04-09",
+    )
+
+    expect anonymous().get("/tables/{id}/print").body == """
+      tax, weekly pay, edition 1
+      For paydays from 2027-04-02.
+      From 2027-04-09, this is replaced by edition 2.
+      Each deduction is within 10.00 of the formula's.
+      If a deduction is more than the wage, deduct only the wage.
+
+      Wage from  Wage to  Deduction
+           0.00   300.02      10.00
+         300.03   400.00      30.00
+
+      """
+
+    expect latest_notice() == """
+      Correction issued 2027-03-01: tax, weekly pay, edition 2
+      This replaces edition 1 for paydays from 2027-04-09.
+
+      Wage from  Wage to    Was    Now   Change
+           0.00     9.99  10.00      -  removed
+         280.02   300.02  10.00  30.01   +20.01
+         300.03   360.05  30.00  30.01    +0.01
+         360.06   400.00  30.00  46.26   +16.26
+         400.01   410.00      -  46.26    added
+
+      """
+  })
+}
+
+test "a notice says so if nothing changed" with scenarios {
+  with_server(() => {
+    meg = manager("meg")
+    for _ in 0..2 { _ = publish(meg, tax(), "2027-04-02") }
+    expect latest_notice().ends_with("\nNo deduction has changed.\n")
+  })
+}
+
+test "a reason can't send commands to a printer" with scenarios {
+  with_server(() => {
+    meg = manager("meg")
+    order = `{"revision":1,"payday":"2027-04-02","reason":"\u001b[2J"}`
+    expect meg.post("/drafts/{new_draft(meg, tax())}/release", order).status() == 400
+  })
+}
