@@ -23,10 +23,9 @@ fn low_wage_warning(released: Release) -> Str {
   }
 }
 
-// `successors` are the tables that replace this one.
-pub fn table_page(released: Release, successors: [Release]) -> Text {
+pub fn table_page(released: Release, replacement: Release?) -> Text {
   var page = "{title(released)}\nFor paydays from {released.payday}.\n"
-  for successor in successors {
+  if replacement is some(successor) {
     page.add("From {successor.payday}, this is replaced by edition {successor.edition}.\n")
   }
 

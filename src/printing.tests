@@ -53,6 +53,21 @@ test "a table and its correction are printed" with scenarios {
   })
 }
 
+test "a page never sends its reader to an edition that won't come into force" with scenarios {
+  with_server(() => {
+    meg = manager("meg")
+    ids = ["2027-04-02", "2027-05-07", "2027-05-07"].map(payday => publish(meg, tax(), payday))
+    for id in ids[..2] {
+      page = anonymous().get("/tables/{id}/print").body
+      expect page.contains("From 2027-05-07, this is replaced by edition 3.")
+      expect page.count("replaced") == 1
+      expect anonymous().get("/tables/{id}").text_at("replaced_by") == ids[2]
+    }
+
+    expect not anonymous().get("/tables/{ids[2]}/print").contains("replaced")
+  })
+}
+
 test "a notice says so if nothing changed" with scenarios {
   with_server(() => {
     meg = manager("meg")

@@ -63,6 +63,14 @@ pub fn State.next_in_force(self, series: Series, payday: Date) -> Text? {
   @in_force(series, @release(try later.limit(1).keys().first()).payday)
 }
 
+// Returns the id of the table to use in place of this one, or else after it.
+pub fn State.replacement_for(self, id: Str) -> Text? {
+  released = @release(id)
+  series = released.content.definition.series()
+  current = @in_force(series, released.payday)
+  if current == id { @next_in_force(series, released.payday) } else { current }
+}
+
 fn State.has_notice(self, old_table: Str, new_table: Str) -> Bool {
   @notices.count_by(it => it.tables, (old_table, new_table)) == 1
 }

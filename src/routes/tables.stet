@@ -59,6 +59,7 @@ fn list(_: Anyone, request: Request, query: PageQuery) -> Listing<TableSummary> 
 
 data TableView is Json {
   summary: format.Flat<TableSummary>,
+  replaced_by: Text?,
   corrections: List<Text>,  // the ids of the notices in which another table replaces this one
   formula: Formula,
   rows: List<Row>,
@@ -69,6 +70,7 @@ fn show(_: Anyone, request: Request, id: Str) -> TableView {
     released = error.found(state.releases.get(id))
     TableView {
       summary: format.Flat(summary(id, released)),
+      replaced_by: state.replacement_for(id),
       corrections: state.notices.all_by(it => it.tables).under(id).keys(),
       formula: released.content.definition.formula,
       rows: released.content.rows,
@@ -78,9 +80,8 @@ fn show(_: Anyone, request: Request, id: Str) -> TableView {
 
 fn print(_: Anyone, request: Request, id: Str) -> Response {
   page = database.read(request, state => {
-    notices = state.notices.all_by(it => it.tables).under(id).values()
-    successors = notices.map(notice => state.release(notice.new_table))
-    printing.table_page(error.found(state.releases.get(id)), successors)
+    released = error.found(state.releases.get(id))
+    printing.table_page(released, state.replacement_for(id).map(other => state.release(other)))
   })
 
   http.text(200, page)
