@@ -1,4 +1,4 @@
-// Tries the built server, with real sockets and files.
+// Takes the largest table that the limits allow through the built server, and kills it partway.
 import exec
 import json { Json }
 import settings
@@ -7,12 +7,53 @@ import web
 
 data Login is Json { name: Text, password: Text }
 data Session is Json { token: Text }
+data Saved is Json { id: Text }
+data Row is Json { from: Int, to: Int, deduction: Int }
+data Table is Json { rows: List<Row>, corrections: List<Text> = [] }
+data Change is Json { from: Int, to: Int }
+data Notice is Json { changes: List<Change> }
+data Answer is Json { table_id: Text, row: Row }
 
 const admin = Login { name: "ada", password: "a long password" }
+const highest_wage = 100_000_000_000
 
-const definition =
-  `{"name":"tax","period":"weekly","wages":{"from":0,"to":100},"permitted_error":1,`
-    + `"formula":{"rates":[{"above":0,"percent":20}]}}`
+// This has 50 allowances and 50 rates, and comes to 10,000 rows.
+fn largest_definition(allowance: Int) -> Text {
+  allowances =
+    List.filled(50, json.object().put("name", "n".repeat(200)).put("amount", allowance).finish())
+  rates =
+    List.filled_by(50, at => json.object().put("above", at * 100).put("percent", 51 + at).finish())
+  `{"name":"tax","period":"yearly","wages":{"from":0,"to":HIGHEST},"permitted_error":5000000,`.replace(
+    "HIGHEST",
+    "{highest_wage}",
+  )
+    + `"formula":{"allowances":[`
+    + allowances.join(",")
+    + `],"rates":[`
+    + rates.join(",")
+    + `]}}`
+}
+
+fn add_approved_examples(api: web.Client, id: Str) {
+  example = json.object().put("wage", 0).put("deduction", 0).put("note", "n".repeat(1_000)).finish()
+  for _ in 0..200 {
+    saved = api.post_json<Saved>("/drafts/{id}/examples", example)
+    _ = api.post_json<Saved>("/drafts/{id}/examples/{saved.id}/approve", `{}`)
+  }
+
+  one_more = web.Request { method: "POST", body: :bytes("application/json", example) }
+  if api.send("/drafts/{id}/examples", one_more).status() != 409 {
+    panic("a draft took too many examples")
+  }
+}
+
+fn release(api: web.Client, id: Str, revision: Int) {
+  order = json.object()
+    .put("revision", revision)
+    .put("payday", "9999-12-31")
+    .put("reason", "r".repeat(1_000))
+  _ = api.post_json<Saved>("/drafts/{id}/release", order.finish())
+}
 
 // Starts the server, and waits until it says that it's ready.
 fn start() -> exec.Child {
@@ -37,7 +78,46 @@ fn main() {
   var api = web.Client { site: web.site(url) }, server = start()
   token = api.post_json<Session>("/login", json.encode(admin)).token
   api.auth = web.bearer_from_secret(copy token, url)
-  _ = api.post("/drafts", :bytes("application/json", definition))
+
+  first =
+    api.post("/drafts", :bytes("application/json", largest_definition(1))).parse_json<Saved>().id
+  add_approved_examples(api, first)
+  rows = api.get_json<Table>("/drafts/{first}/rows").rows
+  if rows.size != 10_000 { panic("the table has {rows.size} rows") }
+  release(api, first, 1)
+
+  second = api.post_json<Saved>("/tables/{first}/drafts", `{}`).id
+  edit_request = web.Request {
+    method: "PUT",
+    body: :bytes("application/json", largest_definition(2)),
+  }
+
+  _ = api.request("/drafts/{second}", edit_request)
+  release(api, second, 2)
+
+  _ = exec.stop(server, :kill, 0s)
+  server = start()
+
+  saved = api.get_json<Table>("/tables/{first}")
+  if saved.rows != rows { panic("the rows have changed") }
+  if api.get("/tables/{first}/print").text().lines().size != 10_007 {
+    panic("the page is cut short")
+  }
+
+  // The allowances grew by 50 cents, which moves each boundary between rows by that much. The
+  // last row's end can't move, so the rest of that row gets a lower deduction.
+  var expected = rows[1..].map(row => Change { from: row.from, to: row.from + 49 })
+  expected.push(Change { from: rows[rows.size - 1].from + 50, to: highest_wage })
+  changes = api.get_json<Notice>("/corrections/{saved.corrections[0]}").changes
+  if changes != expected { panic("the notice is wrong") }
+
+  if api.get("/corrections/{saved.corrections[0]}/print").text().lines().size != 10_006 {
+    panic("the notice is cut short")
+  }
+
+  answer =
+    api.get_json<Answer>("/lookup?name=tax&period=yearly&payday=9999-12-31&wage={highest_wage}")
+  if answer.table_id != second or answer.row.to != highest_wage { panic("the lookup is wrong") }
 
   // On Windows, :term is a kill.
   stopped = exec.stop(server, :term, 10s)

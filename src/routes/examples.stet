@@ -10,7 +10,8 @@ import /src/formula { Formula }
 import /src/money { Cents }
 import /src/state { database }
 
-const max_examples = 1_000
+// Each change to an example saves its whole draft again.
+const max_examples = 200
 
 pub fn add_routes(edit router: http.Router<Text>) {
   router.write("POST /drafts/:id/examples", add)
