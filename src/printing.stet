@@ -23,7 +23,7 @@ fn low_wage_warning(released: Release) -> Str {
   }
 }
 
-pub fn table_page(released: Release, replacement: Release?) -> Text {
+pub fn table_page(released: Release, replacement: Frozen<Release>?) -> Text {
   var page = "{title(released)}\nFor paydays from {released.payday}.\n"
   if replacement is some(successor) {
     page.add("From {successor.payday}, this is replaced by edition {successor.edition}.\n")

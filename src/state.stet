@@ -13,8 +13,8 @@ import ./release { Release }
 // A key is a name, a period, a payday and an edition.
 pub data ReleaseIndexes { timeline: store.Index<(Text, Text, Date, Int)> }
 
-pub ReleaseIndexes is store.Indexes<Text, Release> {
-  fn add_keys(edit self, _id: Text, released: Release) {
+pub ReleaseIndexes is store.Indexes<Text, Frozen<Release>> {
+  fn add_keys(edit self, _id: Text, released: Frozen<Release>) {
     series = released.content.definition.series()
     @timeline.add_unique((series.name, series.period.name, released.payday, released.edition))
   }
@@ -31,7 +31,8 @@ pub NoticeIndexes is store.Indexes<Text, Notice> {
 
 pub type State {
   pub drafts: store.Table<Text, Draft> = store.Table(),
-  pub releases: store.Table<Text, Release, store.InMemory, ReleaseIndexes> = store.Table(),
+  // These are Frozen so that a lookup or a list doesn't copy their rows.
+  pub releases: store.Table<Text, Frozen<Release>, store.InMemory, ReleaseIndexes> = store.Table(),
   pub notices: store.Table<Text, Notice, store.InMemory, NoticeIndexes> = store.Table(),
 }
 
@@ -40,7 +41,7 @@ pub State is store.Tables
 pub const database = saved_state.Database<State>.new()
 
 // This is for an id that came from the store.
-pub fn State.release(self, id: Str) -> Release {
+pub fn State.release(self, id: Str) -> Frozen<Release> {
   @releases.get(id) else panic("a released table is never removed")
 }
 

@@ -13,11 +13,13 @@ fn draft_with_example(approved_by: Text?) -> Draft {
   draft
 }
 
-fn released(draft: Draft, payday: Str = "2027-04-01", edition: Int = 2) -> Release {
+fn released(draft: Draft, payday: Str = "2027-04-01", edition: Int = 2) -> Frozen<Release> {
   order = release.Order { revision: draft.revision, payday: date(payday) }
-  release.from_draft(draft, order, edition, date("2027-01-01"), "meg") catch refusal {
+  made = release.from_draft(draft, order, edition, date("2027-01-01"), "meg") catch refusal {
     panic("{refusal}")
   }
+
+  Frozen.of(made)
 }
 
 fn levy() -> definition.Definition { definition.Definition { ..tax(), name: "levy" } }

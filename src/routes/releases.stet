@@ -32,7 +32,7 @@ fn release_draft(caller: Manager, request: Request, id: Str, order: Order) -> Re
 
     announce(edit state, edit tx, id, released, order.reason)
     state.drafts.remove(id)
-    state.releases.insert(id, released)
+    state.releases.insert(id, Frozen.of(released))
     Created(tables.summary(id, released)).respond()
   })
 }
