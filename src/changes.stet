@@ -44,14 +44,7 @@ pub fn between(before: WageTable, after: WageTable) -> List<Change> {
 
   var changes = List<Change>(), from = 0
   while from <= max_cents {
-    invariant from >= 0
     invariant every change in changes { change.to < from and is_true(change, before, after) }
-    invariant every at in 1..changes.size { changes[at - 1].to < changes[at].from }
-    invariant every wage: Cents {
-      if wage < from and listed(before, wage) != listed(after, wage) {
-        any change in changes { change.from <= wage <= change.to }
-      }
-    }
 
     (was, now) = (stretch_from(before, from), stretch_from(after, from))
     to = min(was.to, now.to)

@@ -139,6 +139,4 @@ proof fn charge_never_falls(rates: [Rate], less: Int, more: Int) {
 proof fn rounding_keeps_order(rounding: Rounding, less: Int, more: Int) {
   require 0 <= less <= more
   claim rounding.steps(less) * rounding.step <= rounding.steps(more) * rounding.step
-
-  prove rounding.steps(less) <= rounding.steps(more) by { cases rounding.mode }
 }

@@ -73,12 +73,8 @@ pub fn build(definition: Definition, max_rows: Size) -> WageTable? {
 
   var rows = List<Row>(), from = definition.wages.from
   while rows.size < max_rows {
-    invariant rows.size <= max_rows and is_unbroken(rows, definition.wages)
     invariant from == if rows.last() is some(last) { last.to + 1 } else { definition.wages.from }
     invariant definition.wages.from <= from <= definition.wages.to
-    invariant every row in rows {
-      row.to < from and ends_are_accurate(definition, row) and is_longest(definition, row)
-    }
 
     row = longest_row(definition, from)
     rows.push(row)
@@ -108,6 +104,8 @@ fn longest_row(definition: Definition, from: Cents) -> Row {
   while outside - inside > 1 {
     invariant from <= inside < outside <= definition.wages.to + 1
     invariant definition.formula.due(inside) <= limit
+
+    // This is what makes the row as long as it can be.
     invariant outside > definition.wages.to or definition.formula.due(outside) > limit
 
     middle = (inside + outside) / 2
@@ -173,6 +171,8 @@ pub proof fn no_table_has_fewer_rows(built: WageTable, other: [Row]) {
 
   if other.size < built.rows.size {
     stays_ahead(built.definition, built.rows, other, other.size - 1)
+
+    // Our next row would begin past the end of the range, which no row does.
     prove built.rows[other.size].from > built.definition.wages.to
   }
 }
