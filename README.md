@@ -72,6 +72,8 @@ Send an `Idempotency-Key` header to make a write safe to retry.
   permitted error of the formula's. No table with fewer rows could do that.
 - A released table has its draft's formula and examples, and every approved one agrees to the cent.
 - A table is released for a payday after the bureau's today. Tables and notices never change afterward.
+- Only a manager or the admin releases a table, or adds, edits or removes an approved example. A
+  specialist's copy of a table has just that table's approvals.
 - The changes between two tables list each wage whose row's deduction differs, once, with the right
   amounts, and no other wage.
 - Looking up a wage in a table's range gives an amount within the error, and never more than the wage
@@ -79,8 +81,7 @@ Send an `Idempotency-Key` header to make a write safe to retry.
 
 The proofs about saved data trust the store's library.
 
-**Checked at run time, on every write:** only a manager releases a table or changes an approval, and
-a table that replaces another has a notice.
+**Checked at run time, on every write:** a table that replaces another has a notice.
 
 **Only tested:** finding which table is in force, and so which two a notice compares; today's date in
 the bureau's time zone; sign-in and who may call each route; the JSON and the printed pages; and

@@ -1,7 +1,7 @@
 // Who may do what. Everyone with an account works for the bureau, and they share all of its drafts.
 import error
 import server/http { Staff }
-import ./example { Example }
+import ./example { Example, Examples }
 
 // Each role may do all that those of lower rank may. The admin is a manager who also keeps the
 // accounts.
@@ -29,4 +29,11 @@ pub fn check_may_remove(rank: Int, example: Example) {
   if example.is_approved() and not is_manager(rank) {
     fail error.forbidden("Only a manager can remove an approved example.")
   }
+}
+
+pub fn check_may_remove_all(rank: Int, examples: Examples) {
+  claim succeeds
+    == (rank >= Role.manager.rank or every _, worked in examples { worked.approved_by is none })
+
+  for _, example in examples { check_may_remove(rank, example) }
 }

@@ -2,7 +2,7 @@
 import time { Date }
 import server/saved_state { Tx }
 import server/store
-import ./access
+import ./access { Role }
 import ./calendar
 import ./definition { Series }
 import ./draft { Draft }
@@ -110,10 +110,12 @@ pub State is saved_state.Stored {
     kept_is_in_future = tx.keeps_rule("a release is for a future payday", is_in_future)
     proved require kept_is_in_future
 
-    tx.guard_rule(
-      "only a manager releases a table",
-      access.is_manager(tx.role) or releases.size() == before.releases.size(),
-    )
+    // This doesn't call `access.is_manager`, or a slip there would loosen the rules with the
+    // routes.
+    is_manager = tx.role >= Role.manager.rank
+    is_by_manager = is_manager or releases.all_changes(before.releases, (_, _, _) => false)
+    kept_is_by_manager = tx.keeps_rule("only a manager releases a table", is_by_manager)
+    proved require kept_is_by_manager
 
     is_announced = releases.all_changes(before.releases, (id, _, new_release) => {
       released = new_release else return true
@@ -135,10 +137,11 @@ pub State is saved_state.Stored {
       keeps_approvals(before, old_draft, new_draft)
     })
 
-    tx.guard_rule(
+    kept_approvals = tx.keeps_rule(
       "only a manager changes which examples are approved",
-      access.is_manager(tx.role) or approvals_are_kept,
+      is_manager or approvals_are_kept,
     )
+    proved require kept_approvals
 
     tx.guard_rule(
       "there are at most 10,000 drafts",
@@ -150,12 +153,17 @@ pub State is saved_state.Stored {
 
 // A new draft has no approvals, apart from those of the table that it's a copy of.
 fn keeps_approvals(before: State, old_draft: Draft?, new_draft: Draft?) -> Bool {
-  approvals = new_draft.map(draft => approved(draft.examples)) else []
-  if old_draft is some(draft) { return approvals == approved(draft.examples) }
-  table_id = new_draft?.copied_from else return approvals.is_empty()
-  approvals == approved(before.release(table_id).examples)
+  examples = new_draft?.examples else Map()
+  if old_draft is some(draft) { return have_same_approvals(draft.examples, examples) }
+  table_id = new_draft?.copied_from else return have_same_approvals(Map(), examples)
+  before.releases.get(table_id) is some(released)
+    and have_same_approvals(released.examples, examples)
 }
 
-fn approved(examples: Examples) -> List<Example> {
-  examples.values().filter(example => example.is_approved())
+fn have_same_approvals(first: Examples, second: Examples) -> Bool {
+  has_approvals_of(first, second) and has_approvals_of(second, first)
+}
+
+fn has_approvals_of(examples: Examples, other: Examples) -> Bool {
+  other.all((id, example) => example.approved_by is none or examples.get(id) == example)
 }

@@ -24,6 +24,12 @@ fn released(draft: Draft, payday: Str = "2027-04-01", edition: Int = 2) -> Froze
 
 fn levy() -> definition.Definition { definition.Definition { ..tax(), name: "levy" } }
 
+fn levy_draft(approved_by: Text?) -> Draft {
+  var draft = draft_with_example(approved_by)
+  draft.revise(levy())
+  draft
+}
+
 fn add_notice(edit state: State, old_table: Str, new_table: Str) {
   notice = Notice { old_table, new_table, issued_on: date("2027-03-01"), reason: "" }
   state.notices.insert("{old_table} to {new_table}", notice)
@@ -36,8 +42,8 @@ fn is_allowed(role: Role, change: fn(edit State)) -> Bool {
   before.drafts.insert("correction", Draft(levy()))
 
   // It keeps its draft here, so that an edit of it breaks just one rule.
-  before.drafts.insert("released", Draft(levy()))
-  before.releases.insert("released", released(Draft(levy()), edition: 1))
+  before.drafts.insert("released", levy_draft("meg"))
+  before.releases.insert("released", released(levy_draft("meg"), edition: 1))
   add_notice(edit before, "older", "released")
 
   var after = copy before
@@ -59,6 +65,32 @@ test "only a manager changes which examples are approved" {
   expect is_allowed(:specialist, state => state.drafts.remove("proposed"))
 }
 
+test "a specialist can't edit an approved example, or put another name to it" {
+  var draft = draft_with_example("meg")
+  original = draft.examples["example"]
+  draft.examples["example"] = each(
+    Example { ..original, wage: 50_001 },
+    Example { ..original, deduction: 6_001 },
+    Example { ..original, note: "edited" },
+    Example { ..original, approved_by: "mo" },
+  )
+  expect needs_a_manager(state => state.drafts.put("approved", draft))
+}
+
+test "a specialist's copy of a table has just that table's approvals" {
+  (bare, approved) = (released(levy_draft(none)), released(levy_draft("meg")))
+  expect is_allowed(
+    :specialist,
+    state => state.drafts.put("new", Draft.copy_of("released", approved)),
+  )
+  expect needs_a_manager(state => state.drafts.put("new", Draft.copy_of("released", bare)))
+  expect needs_a_manager(state => state.drafts.put("new", Draft.copy_of("missing", approved)))
+
+  var padded = Draft.copy_of("released", approved)
+  padded.examples["forged"] = Example { wage: 0, deduction: 0, approved_by: "meg" }
+  expect needs_a_manager(state => state.drafts.put("new", padded))
+}
+
 test "only a manager releases a table" {
   expect needs_a_manager(
     state => state.releases.insert("approved", released(draft_with_example("meg")))
@@ -68,7 +100,7 @@ test "only a manager releases a table" {
 test "a released table never changes" {
   expect not is_allowed(:admin, state => state.releases.remove("released"))
   expect not is_allowed(:admin, state => {
-    state.releases.put("released", released(Draft(levy())))
+    state.releases.put("released", released(levy_draft("meg")))
     add_notice(edit state, "released", "released")
   })
 }

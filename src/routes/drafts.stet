@@ -84,7 +84,7 @@ fn revise(caller: SignedIn<Text>, request: Request, id: Str, definition: Definit
 fn delete(caller: SignedIn<Text>, request: Request, id: Str) -> Response {
   database.write(request, caller, (state, tx) => {
     draft = error.found(state.drafts.get(id))
-    for _, example in draft.examples { access.check_may_remove(tx.role, example) }
+    access.check_may_remove_all(tx.role, draft.examples)
     state.drafts.remove(id)
     http.empty(204)
   })

@@ -50,7 +50,10 @@ fn add(caller: SignedIn<Text>, request: Request, id: Str, new: NewExample) -> Re
       fail error.conflict("A draft can have {max_examples} examples.", code: "too_many_examples")
     }
 
+    // The proof that this overwrites no approved example rests on the test below.
     example_id = tx.new_id()
+    if draft.examples.has(example_id) { panic("a new id is never in use") }
+
     example = Example { wage: new.wage, deduction: new.deduction, note: new.note }
     draft.examples[example_id] = example
     state.drafts.put(id, draft)
