@@ -74,6 +74,9 @@ Send an `Idempotency-Key` header to make a write safe to retry.
 - A table is released for a payday after the bureau's today. Tables and notices never change afterward.
 - Only a manager or the admin releases a table, or adds, edits or removes an approved example. A
   specialist's copy of a table has just that table's approvals.
+- The table in force on a payday is the one of that name and period with the latest payday up to
+  then, and of several, the latest edition. A table stays in force until the payday of the one that's
+  named as its replacement, which is then in force.
 - The changes between two tables list each wage whose row's deduction differs, once, with the right
   amounts, and no other wage.
 - Looking up a wage in a table's range gives an amount within the error, and never more than the wage
@@ -83,6 +86,6 @@ The proofs about saved data trust the store's library.
 
 **Checked at run time, on every write:** a table that replaces another has a notice.
 
-**Only tested:** finding which table is in force, and so which two a notice compares; today's date in
+**Only tested:** today's date in
 the bureau's time zone; sign-in and who may call each route; the JSON and the printed pages; and
 behavior under races, crashes and disk faults.

@@ -10,13 +10,17 @@ import ./example { Example, Examples }
 import ./notice { Notice }
 import ./release { Release }
 
-// A key is a name, a period, a payday and an edition.
-pub data ReleaseIndexes { timeline: store.Index<(Text, Text, Date, Int)> }
+part timeline, proofs/timeline
+
+// A name, a period, a payday and an edition. The payday is a day number, since a proof can't tell
+// which Dates are in a range of keys.
+pub type TimelineKey = (Text, Text, Int, Int)
+
+pub data ReleaseIndexes { timeline: store.Index<TimelineKey> }
 
 pub ReleaseIndexes is store.Indexes<Text, Frozen<Release>> {
   fn add_keys(edit self, _id: Text, released: Frozen<Release>) {
-    series = released.content.definition.series()
-    @timeline.add_unique((series.name, series.period.name, released.payday, released.edition))
+    @timeline.add_unique(timeline_key(released))
   }
 }
 
@@ -43,33 +47,6 @@ pub const database = saved_state.Database<State>.new()
 // This is for an id that came from the store.
 pub fn State.release(self, id: Str) -> Frozen<Release> {
   @releases.get(id) else panic("a released table is never removed")
-}
-
-pub fn State.edition_count(self, series: Series) -> Int {
-  @releases.all_by(it => it.timeline).under((series.name, series.period.name)).count()
-}
-
-// Returns the id of the table to use on a payday. That's the one with the latest payday up to then,
-// and of several, the latest edition.
-pub fn State.in_force(self, series: Series, payday: Date) -> Text? {
-  (name, period) = (series.name, series.period.name)
-  so_far = @releases.all_by(it => it.timeline).under((name, period)).through((name, period, payday))
-  so_far.reversed().limit(1).keys().first()
-}
-
-// Returns the id of the next table that will come into force after a payday.
-pub fn State.next_in_force(self, series: Series, payday: Date) -> Text? {
-  (name, period) = (series.name, series.period.name)
-  later = @releases.all_by(it => it.timeline).under((name, period)).after((name, period, payday))
-  @in_force(series, @release(try later.limit(1).keys().first()).payday)
-}
-
-// Returns the id of the table to use in place of this one, or else after it.
-pub fn State.replacement_for(self, id: Str) -> Text? {
-  released = @release(id)
-  series = released.content.definition.series()
-  current = @in_force(series, released.payday)
-  if current == id { @next_in_force(series, released.payday) } else { current }
 }
 
 fn State.has_notice(self, old_table: Str, new_table: Str) -> Bool {
