@@ -77,6 +77,8 @@ Send an `Idempotency-Key` header to make a write safe to retry.
 - The table in force on a payday is the one of that name and period with the latest payday up to
   then, and of several, the latest edition. A table stays in force until the payday of the one that's
   named as its replacement, which is then in force.
+- A release gets a notice that compares it with the table that was in force on its payday, and
+  another with the next one to come into force, if there are such tables. It gets no others.
 - The changes between two tables list each wage whose row's deduction differs, once, with the right
   amounts, and no other wage.
 - Looking up a wage in a table's range gives an amount within the error, and never more than the wage
@@ -84,7 +86,8 @@ Send an `Idempotency-Key` header to make a write safe to retry.
 
 The proofs about saved data trust the store's library.
 
-**Checked at run time, on every write:** a table that replaces another has a notice.
+**Checked at run time, on every write:** a new table is in force on its own payday, which
+rests on how editions are numbered.
 
 **Only tested:** today's date in
 the bureau's time zone; sign-in and who may call each route; the JSON and the printed pages; and

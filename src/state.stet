@@ -50,7 +50,7 @@ pub fn State.release(self, id: Str) -> Frozen<Release> {
 }
 
 fn State.has_notice(self, old_table: Str, new_table: Str) -> Bool {
-  @notices.count_by(it => it.tables, (old_table, new_table)) == 1
+  @notices.count_by(it => it.tables, (old_table, new_table)) > 0
 }
 
 const max_drafts = 10_000
@@ -94,6 +94,16 @@ pub State is saved_state.Stored {
     kept_is_by_manager = tx.keeps_rule("only a manager releases a table", is_by_manager)
     proved require kept_is_by_manager
 
+    // Otherwise its notice would send clients to a table that no lookup uses.
+    takes_effect = releases.all_changes(before.releases, (id, _, new_release) => {
+      released = new_release else return true
+      after.in_force(released.content.definition.series(), released.payday) == id
+    })
+
+    tx.guard_rule("a new table is in force on its payday", takes_effect)
+
+    // The release finds its neighbors by these same functions, so these two rules rest on the
+    // claims in timeline.stet, which say what each has to return.
     is_announced = releases.all_changes(before.releases, (id, _, new_release) => {
       released = new_release else return true
       (series, payday) = (released.content.definition.series(), released.payday)
@@ -104,7 +114,17 @@ pub State is saved_state.Stored {
       after.has_notice(id, before.next_in_force(series, payday) else return true)
     })
 
-    tx.guard_rule("there's a notice whenever one table replaces another", is_announced)
+    kept_is_announced =
+      tx.keeps_rule("there's a notice whenever one table replaces another", is_announced)
+    proved require kept_is_announced
+
+    is_warranted = notices.all_changes(before.notices, (_, _, new_notice) => {
+      notice = new_notice else return true
+      is_about_new_table(before, after, notice)
+    })
+
+    kept_is_warranted = tx.keeps_rule("a notice is of one table replacing another", is_warranted)
+    proved require kept_is_warranted
 
     stays_issued = notices.all_old_rows(before.notices, _ => false)
     kept_stays_issued = tx.keeps_rule("a notice never changes", stays_issued)
@@ -125,6 +145,20 @@ pub State is saved_state.Stored {
       drafts.size() <= max_drafts,
       message: "There are too many drafts. Delete one first.",
     )
+  }
+}
+
+// Whether it compares a table that's being released with the one before it or the one after it.
+fn is_about_new_table(before: State, after: State, notice: Notice) -> Bool {
+  is_first = not before.releases.has(notice.old_table)
+  id = if is_first { notice.old_table } else { notice.new_table }
+  if before.releases.has(id) { return false }
+  released = after.releases.get(id) else return false
+  (series, payday) = (released.content.definition.series(), released.payday)
+  if is_first {
+    before.next_in_force(series, payday) == notice.new_table
+  } else {
+    before.in_force(series, payday) == notice.old_table
   }
 }
 

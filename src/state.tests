@@ -35,7 +35,8 @@ fn add_notice(edit state: State, old_table: Str, new_table: Str) {
   state.notices.insert("{old_table} to {new_table}", notice)
 }
 
-fn is_allowed(role: Role, change: fn(edit State)) -> Bool {
+// Returns the name of the first rule that the change breaks.
+fn broken_rule(role: Role, change: fn(edit State)) -> Text? {
   var before = State {}
   before.drafts.insert("proposed", draft_with_example(none))
   before.drafts.insert("approved", draft_with_example("meg"))
@@ -50,8 +51,10 @@ fn is_allowed(role: Role, change: fn(edit State)) -> Bool {
   var tx = saved_state.fake_tx("someone", date("2027-03-01").start_of_day(), role.rank)
   change(edit after)
   saved_state.run_rules(before, after, edit tx)
-  tx.broken_rule is none
+  tx.broken_rule.map(broken => "{broken.text()}")
 }
+
+fn is_allowed(role: Role, change: fn(edit State)) -> Bool { broken_rule(role, change) is none }
 
 fn needs_a_manager(change: fn(edit State)) -> Bool {
   is_allowed(:manager, change) and not is_allowed(:specialist, change)
@@ -99,10 +102,8 @@ test "only a manager releases a table" {
 
 test "a released table never changes" {
   expect not is_allowed(:admin, state => state.releases.remove("released"))
-  expect not is_allowed(:admin, state => {
-    state.releases.put("released", released(levy_draft("meg")))
-    add_notice(edit state, "released", "released")
-  })
+  expect broken_rule(:admin, state => state.releases.put("released", released(levy_draft("meg"))))
+    == "a released table never changes"
 }
 
 test "a release has its draft's definition and examples" {
@@ -131,6 +132,34 @@ test "there's a notice whenever one table replaces another" {
     state.releases.insert("correction", released(Draft(levy()), payday))
     if is_announced { add_notice(edit state, old_table, new_table) }
   })
+}
+
+test "a notice is of one table replacing another" {
+  (old_table, new_table) = each(
+    ("correction", "released"),
+    ("released", "released"),
+    ("correction", "correction"),
+    ("approved", "correction"),
+    ("missing", "correction"),
+    ("released", "missing"),
+  )
+  broken = broken_rule(:manager, state => {
+    state.releases.insert("approved", released(draft_with_example("meg")))
+    state.releases.insert("correction", released(Draft(levy())))
+    add_notice(edit state, "released", "correction")
+    add_notice(edit state, old_table, new_table)
+  })
+
+  expect broken == "a notice is of one table replacing another"
+}
+
+test "a new table is in force on its payday" {
+  broken = broken_rule(:manager, state => {
+    state.releases.insert("correction", released(Draft(levy()), edition: 0))
+    add_notice(edit state, "released", "correction")
+  })
+
+  expect broken == "a new table is in force on its payday"
 }
 
 test "a notice never changes" {
