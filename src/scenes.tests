@@ -57,3 +57,13 @@ pub fn release_for(client: TestClient, id: Str, payday: Str, revision: Int = 1) 
 pub fn publish(client: TestClient, definition: Definition, payday: Str) -> Text {
   release_for(client, new_draft(client, definition), payday).text_at("id")
 }
+
+// Each notice's old and new table, in the order that they were issued.
+pub fn replacements() -> List<(Text, Text)> {
+  notices = anonymous().get("/corrections")
+  List
+    .filled_by(notices.int_at("items.size"), at => {
+      (notices.text_at("items.{at}.old_table.id"), notices.text_at("items.{at}.new_table.id"))
+    })
+    .reversed()
+}

@@ -5,20 +5,10 @@ import /src/definition { Definition }
 import /src/formula { Formula }
 import /src/samples { tax }
 import /src/scenes {
-  manager, new_draft, new_example, publish, release_for, specialist, with_server,
+  manager, new_draft, new_example, publish, release_for, replacements, specialist, with_server,
 }
 
 with scenarios
-
-// Each notice's old and new table, in the order that they were issued.
-fn replacements() -> List<(Text, Text)> {
-  notices = anonymous().get("/corrections")
-  List
-    .filled_by(notices.int_at("items.size"), at => {
-      (notices.text_at("items.{at}.old_table.id"), notices.text_at("items.{at}.new_table.id"))
-    })
-    .reversed()
-}
 
 test "a correction tells clients which wages changed, and by how much" {
   with_server(() => {

@@ -1,0 +1,154 @@
+// Compares the server with a clerk who writes each release on a wall calendar. The clerk shares no
+// code with timeline.stet, and never compares editions.
+import server/scenarios { anonymous, kill, start }
+import ./definition { Definition, Period }
+import ./samples { tax }
+import ./scenes { manager, publish, replacements, with_server }
+
+with scenarios
+
+// Tables are released for the odd days, so that there's a day on each side of every payday.
+const days = [
+  "2027-03-30", "2027-03-31", "2027-04-01", "2027-12-31", "2028-01-01", "2028-02-29", "9999-12-30",
+  "9999-12-31",
+]
+
+// These are neighbors in the index.
+table Subject | title: Str | period: Period {
+  tax         | "tax"      | :weekly
+  monthly_tax | "tax"      | :monthly
+  longer_name | "tax-b"    | :weekly
+}
+
+type Slot = Int where 0 <= it <= 3
+type Action = release_tax(Slot) | release(Subject, Slot) | crash
+type Actions = List<Action> where it.size <= 10
+
+data Entry { id: Text, subject: Subject, day: Int, edition: Int }
+
+type Clerk {
+  calendar: Map<(Subject, Int), Text> = Map(),  // the id of the table to use on each day
+  entries: List<Entry> = [],
+  notices: List<(Text, Text)> = [],
+}
+
+// A new table is written over each day, up to the next on which the calendar already changes.
+fn Clerk.record(edit self, id: Text, subject: Subject, day: Int) {
+  displaced: Text? = @calendar.get((subject, day))
+  if displaced is some(old_id) { @notices.push((old_id, id)) }
+  for later in day..days.size {
+    written: Text? = @calendar.get((subject, later))
+    if written != displaced and written is some(next_id) {
+      @notices.push((id, next_id))
+      break
+    }
+
+    @calendar[(subject, later)] = id
+  }
+
+  edition = @entries.count(entry => entry.subject == subject) + 1
+  @entries.push(Entry { id, subject, day, edition })
+}
+
+fn Clerk.replacement_for(self, entry: Entry) -> Text? {
+  for day in entry.day..days.size {
+    if @calendar[(entry.subject, day)] != entry.id { return @calendar[(entry.subject, day)] }
+  }
+
+  none
+}
+
+fn Clerk.check_lookups(self) {
+  for subject in Subject.all {
+    for day, payday in days {
+      query = "name={subject.title}&period={subject.period}&payday={payday}&wage=50000"
+      answer = anonymous().get("/lookup?{query}")
+      match @calendar.get((subject, day)) {
+        some(id) => expect answer.text_at("table_id") == id
+        none => expect answer.text_at("error") == "no_table"
+      }
+    }
+  }
+}
+
+fn Clerk.check_tables(self) {
+  for entry in @entries {
+    shown = anonymous().get("/tables/{entry.id}")
+    page = anonymous().get("/tables/{entry.id}/print").body
+    expect shown.int_at("edition") == entry.edition and shown.text_at("payday") == days[entry.day]
+
+    successor = @entries.first_where(other => @replacement_for(entry) == other.id)
+    if successor is some(next) {
+      expect shown.text_at("replaced_by") == next.id
+      expect page.contains("From {days[next.day]}, this is replaced by edition {next.edition}.\n")
+    } else {
+      expect not shown.contains("replaced") and not page.contains("replaced")
+    }
+
+    listed = List.filled_by(shown.int_at("corrections.size"), at => {
+      notice = anonymous().get("/corrections/{shown.text_at("corrections.{at}")}")
+      (notice.text_at("old_table.id"), notice.text_at("new_table.id"))
+    })
+
+    expect listed.sorted() == @notices.filter(((old_id, _)) => old_id == entry.id).sorted()
+  }
+}
+
+// Whether a client who holds one table can get to another, by following the notices in some order.
+fn leads_to(notices: [(Text, Text)], held: Text, wanted: Text) -> Bool {
+  var reached = Set.of([held])
+  for _ in notices {
+    for (old_id, new_id) in notices {
+      if reached.has(old_id) { reached.add(new_id) }
+    }
+  }
+
+  reached.has(wanted)
+}
+
+// Whichever table a client was given, the notices lead from it to the one for each later payday.
+fn Clerk.check_nobody_is_stranded(self, notices: [(Text, Text)]) {
+  for entry in @entries {
+    for day in entry.day..days.size {
+      expect leads_to(notices, entry.id, @calendar[(entry.subject, day)])
+    }
+  }
+}
+
+fn play(actions: [Action]) {
+  with_server(() => {
+    meg = manager("meg")
+    var clerk = Clerk {}
+    for action in actions {
+      (subject, slot) = match action {
+        :release_tax(slot) => (Subject.tax, slot)
+        :release(subject, slot) => (subject, slot)
+        :crash => {
+          kill()
+          start([])
+          continue
+        }
+      }
+
+      day = 2 * slot + 1
+      definition = Definition { ..tax(), name: subject.title, period: subject.period }
+      clerk.record(publish(meg, definition, days[day]), subject, day)
+      expect replacements() == clerk.notices
+    }
+
+    clerk.check_lookups()
+    clerk.check_tables()
+    clerk.check_nobody_is_stranded(replacements())
+  })
+}
+
+test "after any releases, the tables in force and the notices are the clerk's" (actions: Actions) {
+  set_time_limit(5m)
+  play(actions)
+}
+
+test "the same holds for every order of three paydays" {
+  play([:release_tax(each(0..3)), :release_tax(each(0..3)), :release_tax(each(0..3))])
+}
+
+test "the tenth edition follows the ninth" { play(List.filled(11, Action.release_tax(1))) }
