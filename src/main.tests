@@ -1,12 +1,12 @@
-// Tests of the whole server. The last three find its routes by themselves.
+// Tests of the whole server. The last four find its routes by themselves.
 import json
 import server/access_test { Customer }
 import server/request_search
-import server/scenarios { anonymous }
+import server/scenarios { Reply, TestClient, anonymous }
 import server/two_worlds
 import ./samples { tax }
 import ./scenes {
-  admin, manager, new_draft, new_example, publish, release_for, specialist, with_server,
+  admin, manager, new_draft, new_example, publish, release_for, session, specialist, with_server,
 }
 
 with scenarios
@@ -80,5 +80,45 @@ test "clients can't tell that a correction is being drafted" {
       outsiders: [anonymous()],
       () => meg.post("/tables/{id}/drafts", ""),
     )
+  })
+}
+
+// Adds an example to a draft, approves it if there's a manager to, and returns the last reply.
+fn add_example(id: Str, note: Str, wage: Int, approver: TestClient?) -> Reply {
+  example = json.object().put("wage", wage).put("deduction", (wage - 20_000) / 5).put("note", note)
+  added = session("sam").post("/drafts/{id}/examples", example.finish())
+  client = approver else return added
+  client.post("/drafts/{id}/examples/{added.text_at("id")}/approve", "")
+}
+
+test "clients can't tell what examples a released table has" {
+  difference = each("presence", "note", "figures", "approval", "approver")
+  two_worlds.run(with_server, worlds => {
+    (sam, meg, mo) = (specialist("sam"), manager("meg"), manager("mo"))
+    _ = publish(meg, tax(19), "2027-04-02")
+    id = new_draft(sam, tax(20))
+    _ = worlds.secretly_either(
+      owner: sam,
+      outsiders: [anonymous()],
+      () => add_example(id, "Ann Lee's March pay", 50_000, meg),
+      () => match difference {
+        "presence" => sam.get("/drafts/{id}")
+        "note" => add_example(id, "Bo's", 50_000, meg)
+        "figures" => add_example(id, "Ann Lee's March pay", 60_000, meg)
+        "approval" => add_example(id, "Ann Lee's March pay", 50_000, none)
+        else => add_example(id, "Ann Lee's March pay", 50_000, mo)
+      },
+    )
+
+    // The table is on each side of a notice, and staff can read its examples from a copy.
+    expect release_for(meg, id, "2027-05-07").status() == 201
+    _ = publish(meg, tax(21), "2027-06-04")
+    expect sam.post("/tables/{id}/drafts", "").status() == 201
+    worlds.also_get([
+      "/tables?limit=2",
+      "/corrections?limit=1",
+      "/lookup?name=tax&period=weekly&payday=2027-05-07&wage=50000",
+      "/lookup?name=tax&period=weekly&payday=2027-05-07&wage=100001",
+    ])
   })
 }
