@@ -83,6 +83,8 @@ Send an `Idempotency-Key` header to make a write safe to retry.
   amounts, and no other wage.
 - Looking up a wage in a table's range gives an amount within the error, and never more than the wage
   or the deduction cap.
+- No public reply or refusal depends on a draft, a worked example or who released a table. For
+  `GET /tables`, that's proved of drafts and of each item, but not of the items' order or paging.
 
 The proofs about saved data trust the store's library.
 

@@ -11,6 +11,7 @@ import server/http
 import server/members
 import server/saved_state
 import ./access { Role }
+import ./privacy
 import ./routes/accounts
 import ./routes/corrections
 import ./routes/drafts

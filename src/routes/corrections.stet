@@ -12,13 +12,15 @@ import /src/state { State, database }
 import ./paging { Listing, PageQuery }
 import ./tables { TableSummary }
 
+// privacy.stet proves that these show nothing secret. It covers the function that each handler
+// passes the state to, so put any new logic there.
 pub fn add_routes(edit router: http.Router<Text>) {
   router.read("GET /corrections", list)
   router.read("GET /corrections/:id", show)
   router.read("GET /corrections/:id/print", print)
 }
 
-data NoticeSummary is Json {
+pub data NoticeSummary is Json {
   id: Text,
   issued_on: Date,
   reason: Text,
@@ -37,31 +39,35 @@ fn summary(state: State, id: Str, notice: Notice) -> NoticeSummary {
 }
 
 fn list(_: Anyone, request: Request, query: PageQuery) -> Listing<NoticeSummary> {
-  database.read(request, state => {
-    newest_first = state.notices.all().reversed()
-    page = newest_first.page(query.from, query.limit, (id, notice) => summary(state, id, notice))
-    paging.listing(page)
-  })
+  database.read(request, state => listing(state, query))
 }
 
-data NoticeView is Json { summary: format.Flat<NoticeSummary>, changes: List<Change> }
+pub fn listing(state: State, query: PageQuery) -> Listing<NoticeSummary> {
+  newest_first = state.notices.all().reversed()
+  found = newest_first.page(query.from, query.limit, (id, notice) => (id, notice))
+  Listing { items: found.items.map(((id, notice)) => summary(state, id, notice)), next: found.next }
+}
+
+pub data NoticeView is Json { summary: format.Flat<NoticeSummary>, changes: List<Change> }
 
 fn show(_: Anyone, request: Request, id: Str) -> NoticeView {
-  database.read(request, state => {
-    notice = error.found(state.notices.get(id))
-    (before, after) = (state.release(notice.old_table), state.release(notice.new_table))
-    NoticeView {
-      summary: format.Flat(summary(state, id, notice)),
-      changes: changes.between(before.content, after.content),
-    }
-  })
+  database.read(request, state => view(state, id))
+}
+
+pub fn view(state: State, id: Str) -> NoticeView {
+  notice = error.found(state.notices.get(id))
+  (before, after) = (state.release(notice.old_table), state.release(notice.new_table))
+  NoticeView {
+    summary: format.Flat(summary(state, id, notice)),
+    changes: changes.between(before.content, after.content),
+  }
 }
 
 fn print(_: Anyone, request: Request, id: Str) -> Response {
-  page = database.read(request, state => {
-    notice = error.found(state.notices.get(id))
-    printing.notice_page(notice, state.release(notice.old_table), state.release(notice.new_table))
-  })
+  http.text(200, database.read(request, state => page(state, id)))
+}
 
-  http.text(200, page)
+pub fn page(state: State, id: Str) -> Text {
+  notice = error.found(state.notices.get(id))
+  printing.notice_page(notice, state.release(notice.old_table), state.release(notice.new_table))
 }

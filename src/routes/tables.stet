@@ -11,10 +11,12 @@ import /src/formula { Formula }
 import /src/money { Cents, WageRange }
 import /src/printing
 import /src/release { Release }
-import /src/state { database }
+import /src/state { State, database }
 import /src/wage_table { Row }
 import ./paging { Listing, PageQuery }
 
+// privacy.stet proves that these show nothing secret. It covers the function that each handler
+// passes the state to, so put any new logic there.
 pub fn add_routes(edit router: http.Router<Text>) {
   router.read("GET /tables", list)
   router.read("GET /tables/:id", show)
@@ -52,12 +54,14 @@ pub fn summary(id: Str, released: Release) -> TableSummary {
 }
 
 fn list(_: Anyone, request: Request, query: PageQuery) -> Listing<TableSummary> {
-  database.read(request, state => {
-    paging.listing(state.releases.all_by(it => it.timeline).page(query.from, query.limit, summary))
-  })
+  database.read(request, state => listing(state, query))
 }
 
-data TableView is Json {
+pub fn listing(state: State, query: PageQuery) -> Listing<TableSummary> {
+  paging.listing(state.releases.all_by(it => it.timeline).page(query.from, query.limit, summary))
+}
+
+pub data TableView is Json {
   summary: format.Flat<TableSummary>,
   replaced_by: Text?,
   corrections: List<Text>,  // the ids of the notices in which another table replaces this one
@@ -66,37 +70,41 @@ data TableView is Json {
 }
 
 fn show(_: Anyone, request: Request, id: Str) -> TableView {
-  database.read(request, state => {
-    released = error.found(state.releases.get(id))
-    TableView {
-      summary: format.Flat(summary(id, released)),
-      replaced_by: state.replacement_for(id),
-      corrections: state.notices.all_by(it => it.tables).under(id).keys(),
-      formula: released.content.definition.formula,
-      rows: released.content.rows,
-    }
-  })
+  database.read(request, state => view(state, id))
+}
+
+pub fn view(state: State, id: Str) -> TableView {
+  released = error.found(state.releases.get(id))
+  TableView {
+    summary: format.Flat(summary(id, released)),
+    replaced_by: state.replacement_for(id),
+    corrections: state.notices.all_by(it => it.tables).under(id).keys(),
+    formula: released.content.definition.formula,
+    rows: released.content.rows,
+  }
 }
 
 fn print(_: Anyone, request: Request, id: Str) -> Response {
-  page = database.read(request, state => {
-    released = error.found(state.releases.get(id))
-    printing.table_page(released, state.replacement_for(id).map(other => state.release(other)))
-  })
-
-  http.text(200, page)
+  http.text(200, database.read(request, state => page(state, id)))
 }
 
-data Question is http.Query { name: Name, period: Period, payday: Date, wage: Cents }
-data Answer is Json { table_id: Text, row: Row, deduction: Cents }
+pub fn page(state: State, id: Str) -> Text {
+  released = error.found(state.releases.get(id))
+  printing.table_page(released, state.replacement_for(id).map(other => state.release(other)))
+}
+
+pub data Question is http.Query { name: Name, period: Period, payday: Date, wage: Cents }
+pub data Answer is Json { table_id: Text, row: Row, deduction: Cents }
 
 fn look_up(_: Anyone, request: Request, question: Question) -> Answer {
-  database.read(request, state => {
-    series = Series { name: question.name, period: question.period }
-    table_id = state.in_force(series, question.payday)
-      else fail error.new(404, "No such table is in force on that payday.", code: "no_table")
-    found = state.release(table_id).content.look_up(question.wage)
-      else fail error.new(422, "That wage is outside the table's range.", code: "wage_out_of_range")
-    Answer { table_id, row: found.row, deduction: found.deduction }
-  })
+  database.read(request, state => answer(state, question))
+}
+
+pub fn answer(state: State, question: Question) -> Answer {
+  series = Series { name: question.name, period: question.period }
+  table_id = state.in_force(series, question.payday)
+    else fail error.new(404, "No such table is in force on that payday.", code: "no_table")
+  found = state.release(table_id).content.look_up(question.wage)
+    else fail error.new(422, "That wage is outside the table's range.", code: "wage_out_of_range")
+  Answer { table_id, row: found.row, deduction: found.deduction }
 }

@@ -1,0 +1,50 @@
+part of privacy
+
+proof fn same_table_is_in_force(one: State, other: State, series: Series, payday: Date) {
+  require differ_only_in_secrets(one, other), has_no_ties(one)
+  claim one.in_force(series, payday) == other.in_force(series, payday)
+}
+
+proof fn same_table_comes_next(one: State, other: State, series: Series, payday: Date) {
+  require differ_only_in_secrets(one, other), has_no_ties(one)
+  claim one.next_in_force(series, payday) == other.next_in_force(series, payday)
+}
+
+proof fn same_table_replaces(one: State, other: State, id: Str) {
+  require differ_only_in_secrets(one, other), has_no_ties(one)
+  claim if one.replacement_for(id) returns first {
+    if other.replacement_for(id) returns second { first == second }
+  }
+
+  if one.releases.row(id) is some(released) {
+    same_table_is_in_force(one, other, released.content.definition.series(), released.payday)
+    same_table_comes_next(one, other, released.content.definition.series(), released.payday)
+  }
+}
+
+proof fn same_page_is_printed(one: State, other: State, id: Str) {
+  require differ_only_in_secrets(one, other), has_no_ties(one)
+  claim if tables.page(one, id) returns first {
+    if tables.page(other, id) returns second { first == second }
+  }
+
+  same_table_replaces(one, other, id)
+  if one.releases.row(id) is some(first) and other.releases.row(id) is some(second) {
+    pages_match(first, second, none, none)
+    if one.replacement_for(id) is some(next) {
+      pages_match(first, second, one.releases.row(next), other.releases.row(next))
+    }
+  }
+}
+
+proof fn pages_match(
+  one: Release,
+  other: Release,
+  next: Frozen<Release>?,
+  other_next: Frozen<Release>?,
+) {
+  require look_alike(one, other),
+    next?.payday == other_next?.payday,
+    next?.edition == other_next?.edition
+  claim printing.table_page(one, next) == printing.table_page(other, other_next)
+}
