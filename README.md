@@ -85,6 +85,7 @@ Send an `Idempotency-Key` header to make a write safe to retry.
   or the deduction cap.
 - No public reply or refusal depends on a draft, a worked example or who released a table. For
   `GET /tables`, that's proved of drafts and of each item, but not of the items' order or paging.
+  The routes for clients can't read a released table's examples at all, or they wouldn't compile.
 
 The proofs about saved data trust the store's library.
 

@@ -8,3 +8,6 @@ limits src/main.stet
   may edit ($DATA or data) including $MORE_DATA
   // A change that skipped the proof would leave every rule in `State.rules` unproved.
   nobody may use saved_state.Tx.skip_proof
+  // A released table's examples are read just to check a change, and to start a staff-only draft.
+  only src/draft, src/state may use src/release.Release.worked_examples
+  only src/routes/drafts may use src/draft.Draft.copy_of

@@ -18,7 +18,7 @@ pub fn Draft.new(definition: Definition) -> Draft { Draft { definition, revision
 // The examples keep their approvals, so that a correction can't quietly break what was right.
 pub fn Draft.copy_of(table_id: Str, released: Release) -> Draft {
   definition = released.content.definition
-  Draft { definition, revision: 1, examples: released.examples, copied_from: table_id }
+  Draft { definition, revision: 1, examples: released.worked_examples(), copied_from: table_id }
 }
 
 pub fn Draft.revise(edit self, definition: Definition) {

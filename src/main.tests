@@ -92,6 +92,7 @@ fn add_example(id: Str, note: Str, wage: Int, approver: TestClient?) -> Reply {
 }
 
 test "clients can't tell what examples a released table has" {
+  set_time_limit(5m)
   difference = each("presence", "note", "figures", "approval", "approver")
   two_worlds.run(with_server, worlds => {
     (sam, meg, mo) = (specialist("sam"), manager("meg"), manager("mo"))

@@ -9,7 +9,7 @@ import ./wage_table { Row, WageTable, row_limit }
 
 pub type Release {
   pub readonly content: WageTable,
-  pub readonly examples: Examples,
+  examples: Examples,
   pub readonly payday: Date,  // the first that it applies to
   pub readonly edition: Int,  // counts the releases that share its name and period
   pub readonly released_on: Date,
@@ -22,6 +22,9 @@ pub type Release {
   }
 
 pub Release is store.Row, Equal
+
+// These are for staff alone, so package.stet lists the modules that may call this.
+pub fn Release.worked_examples(self) -> read Examples { @examples }
 
 pub type Refusal = stale_revision | payday_not_in_future | example_disagrees | too_many_rows
 

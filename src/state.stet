@@ -71,7 +71,7 @@ pub State is saved_state.Stored {
       new_release is some(released)
         and before.drafts.get(id) is some(draft)
         and released.content.definition == draft.definition
-        and released.examples == draft.examples
+        and released.worked_examples() == draft.examples
     })
 
     kept_matches_draft =
@@ -168,7 +168,7 @@ fn keeps_approvals(before: State, old_draft: Draft?, new_draft: Draft?) -> Bool 
   if old_draft is some(draft) { return have_same_approvals(draft.examples, examples) }
   table_id = new_draft?.copied_from else return have_same_approvals(Map(), examples)
   before.releases.get(table_id) is some(released)
-    and have_same_approvals(released.examples, examples)
+    and have_same_approvals(released.worked_examples(), examples)
 }
 
 fn have_same_approvals(first: Examples, second: Examples) -> Bool {
