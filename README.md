@@ -83,6 +83,10 @@ Send an `Idempotency-Key` header to make a write safe to retry.
   amounts, and no other wage.
 - Looking up a wage in a table's range gives an amount within the error, and never more than the wage
   or the deduction cap.
+- A printed table has a line for each row, and a printed notice one for each change, with each figure
+  under its own heading. Either carries the warning to deduct only the wage whenever a row of the
+  (new) table could take more, except a notice with no changes. Writing an amount's digits and lining
+  up the columns are only tested.
 - No public reply or refusal depends on a draft, a worked example or who released a table. For
   `GET /tables`, that's proved of drafts and of each item, but not of the items' order or paging.
   The routes for clients can't read a released table's examples at all, or they wouldn't compile.

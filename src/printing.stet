@@ -1,8 +1,10 @@
 // Lays out tables and notices as plain text, for clients who keep them on paper.
 import unicode
 import ./changes { Change }
+import ./money { Cents }
 import ./notice { Notice }
 import ./release { Release }
+import ./wage_table { Row, WageTable }
 
 type Amount = Decimal(2)
 
@@ -13,47 +15,108 @@ fn title(released: Release) -> Text {
   "{definition.name}, {definition.period.name.replace("_", "-")} pay, edition {released.edition}"
 }
 
-// On paper, this stands in for the limit that WageTable.look_up applies.
-fn low_wage_warning(released: Release) -> Str {
-  is_needed = released.content.rows.any(row => row.deduction > row.from)
-  if is_needed {
-    "If a deduction is more than the wage, deduct only the wage.\n"
-  } else {
-    ""
+const warning = "If a deduction is more than the wage, deduct only the wage."
+
+// Whether someone who followed just the rows would take more than some wage.
+pub spec fn could_take_too_much(content: WageTable) -> Bool {
+  any wage: Cents {
+    changes.listed(content, wage) is some(deduction) and deduction > wage
   }
+}
+
+// For those who read the rows, this stands in for the limit that WageTable.look_up applies.
+fn low_wage_warning(content: WageTable) -> Text? {
+  claim result == if could_take_too_much(content) { some(warning) } else { none }
+
+  row = try content.rows.first_where(row => row.deduction > row.from)
+  prove changes.listed(content, row.from) == row.deduction
+  warning
 }
 
 pub fn table_page(released: Release, replacement: Frozen<Release>?) -> Text {
-  var page = "{title(released)}\nFor paydays from {released.payday}.\n"
+  claim result.ends_with(columns(row_lines(released.content.rows)))
+  claim if could_take_too_much(released.content) { result.contains(warning) }
+
+  var heading = "{title(released)}\nFor paydays from {released.payday}.\n"
   if replacement is some(successor) {
-    page.add("From {successor.payday}, this is replaced by edition {successor.edition}.\n")
+    heading.add("From {successor.payday}, this is replaced by edition {successor.edition}.\n")
   }
 
   permitted_error = amount(released.content.definition.permitted_error)
-  page.add("Each deduction is within {permitted_error} of the formula's.\n")
-
-  var lines: List<List<Text>> = [["Wage from", "Wage to", "Deduction"]]
-  for row in released.content.rows {
-    lines.push([amount(row.from), amount(row.to), amount(row.deduction)])
-  }
-
-  "{page}{low_wage_warning(released)}\n{columns(lines)}"
+  heading.add("Each deduction is within {permitted_error} of the formula's.\n")
+  page(heading, released.content, columns(row_lines(released.content.rows)))
 }
 
 pub fn notice_page(notice: Notice, before: Release, after: Release) -> Text {
-  var page = "Correction issued {notice.issued_on}: {title(after)}\n"
-  page.add("This replaces edition {before.edition} for paydays from {after.payday}.\n")
-  if not notice.reason.is_blank() { page.add("{notice.reason}\n") }
+  claim if changes.between(before.content, after.content).is_empty() {
+    result.ends_with(no_change)
+  } else {
+    result.ends_with(columns(change_lines(changes.between(before.content, after.content))))
+      and (result.contains(warning) or not could_take_too_much(after.content))
+  }
+
+  var heading = "Correction issued {notice.issued_on}: {title(after)}\n"
+  heading.add("This replaces edition {before.edition} for paydays from {after.payday}.\n")
+  if not notice.reason.is_blank() { heading.add("{notice.reason}\n") }
 
   found = changes.between(before.content, after.content)
-  if found.is_empty() { return "{page}\nNo deduction has changed.\n" }
+  if found.is_empty() { return "{heading}{no_change}" }
+  page(heading, after.content, columns(change_lines(found)))
+}
+
+const no_change = "\nNo deduction has changed.\n"
+
+// The figures are those that a client will deduct from `content`.
+fn page(heading: Str, content: WageTable, figures: Str) -> Text {
+  claim result.ends_with(figures)
+  claim if could_take_too_much(content) { result.contains(warning) }
+
+  text = low_wage_warning(content) else return "{heading}\n{figures}"
+  "{heading}{text}\n\n{figures}"
+}
+
+fn row_lines(rows: [Row]) -> List<List<Text>> {
+  claim result.size == rows.size + 1 and result[0] == ["Wage from", "Wage to", "Deduction"]
+  claim every at, row in rows {
+    result[at + 1] == [amount(row.from), amount(row.to), amount(row.deduction)]
+  }
+
+  var lines: List<List<Text>> = [["Wage from", "Wage to", "Deduction"]]
+  for row in rows {
+    lines.push([amount(row.from), amount(row.to), amount(row.deduction)])
+  }
+
+  lines
+}
+
+fn change_lines(found: [Change]) -> List<List<Text>> {
+  claim result.size == found.size + 1
+    and result[0] == ["Wage from", "Wage to", "Was", "Now", "Change"]
+  claim every at, change in found { result[at + 1] == change_cells(change) }
 
   var lines: List<List<Text>> = [["Wage from", "Wage to", "Was", "Now", "Change"]]
   for change in found { lines.push(change_cells(change)) }
-  "{page}{low_wage_warning(after)}\n{columns(lines)}"
+  lines
 }
 
 fn change_cells(change: Change) -> List<Text> {
+  claim result.size == 5 and result[0] == amount(change.from) and result[1] == amount(change.to)
+  claim if change.old_deduction is some(cents) {
+    result[2] == amount(cents)
+  } else {
+    result[2] == "-"
+  }
+
+  claim if change.new_deduction is some(cents) {
+    result[3] == amount(cents)
+  } else {
+    result[3] == "-"
+  }
+
+  claim if change.difference is some(cents) {
+    if cents > 0 { result[4] == "+" + amount(cents) } else { result[4] == amount(cents) }
+  }
+
   difference: Text = match change.difference {
     some(cents) => if cents > 0 { "+{amount(cents)}" } else { amount(cents) }
     none => if change.old_deduction is none { "added" } else { "removed" }
