@@ -1,0 +1,177 @@
+// Reads printed pages back as a client would, with none of the code that wrote them.
+import server/scenarios { anonymous }
+import ./definition { Definition }
+import ./draft { Draft }
+import ./formula { Allowance, Formula, Percent, Rate }
+import ./money { Cents, WageRange, max_cents }
+import ./notice { Notice }
+import ./printing { notice_page, table_page }
+import ./release { Order, Release }
+import ./samples { Sketch, date, table_of, tax }
+import ./scenes { manager, publish, with_server }
+import ./wage_table { Row }
+
+// Reads an amount such as "1,234.50", and insists on just that spelling.
+fn read_cents(text: Str) -> Int {
+  (whole, fraction) = text.cut('.')
+  groups = whole.split(',').list()
+  expect fraction?.size == 2 and groups[0].size <= 3 and groups[1..].all(group => group.size == 3)
+  expect whole == "0" or (not whole.is_empty() and not whole.starts_with("0"))
+  Int(text.replace(",", "").replace(".", "").to_u64() else panic("that isn't an amount"))
+}
+
+// Returns the cells of each line under the headings. Each has to end where its heading does.
+fn read_columns(page: Str, headings: [Str]) -> List<List<Text>> {
+  lines = (page.cut_text("\n\n").1 else panic("there's no table")).lines()
+  expect lines[0].words().list().join(" ") == headings.join(" ")
+  ends = headings.map(heading => lines[0].cut_text(heading).0.size + heading.size)
+  lines[1..].map(line => {
+    cells = line.words().map(word => copy word)
+    expect cells.size == ends.size and line.size == lines[0].size
+    for at, end in ends { expect line[..end].ends_with(cells[at]) }
+    cells
+  })
+}
+
+fn read_rows(page: Str) -> List<Row> {
+  read_columns(page, ["Wage from", "Wage to", "Deduction"]).map(cells => {
+    Row { from: read_cents(cells[0]), to: read_cents(cells[1]), deduction: read_cents(cells[2]) }
+  })
+}
+
+data Amendment { from: Int, to: Int, was: Int?, now: Int? }
+
+fn read_amendments(page: Str) -> List<Amendment> {
+  if page.ends_with("\n\nNo deduction has changed.\n") { return [] }
+  read_columns(page, ["Wage from", "Wage to", "Was", "Now", "Change"]).map(cells => {
+    was: Int? = if cells[2] == "-" { none } else { read_cents(cells[2]) }
+    now: Int? = if cells[3] == "-" { none } else { read_cents(cells[3]) }
+    match (was, now) {
+      (some(first), some(second)) => {
+        expect first != second and cells[4].starts_with(if second > first { "+" } else { "-" })
+        expect read_cents(cells[4][1..]) == (second - first).abs()
+      }
+      (none, _) => expect now is not none and cells[4] == "added"
+      (_, none) => expect cells[4] == "removed"
+    }
+
+    Amendment { from: read_cents(cells[0]), to: read_cents(cells[1]), was, now }
+  })
+}
+
+fn warns(page: Str) -> Bool {
+  page.lines().has("If a deduction is more than the wage, deduct only the wage.")
+}
+
+fn listed(rows: [Row], wage: Int) -> Int? {
+  rows.first_where(row => row.from <= wage <= row.to)?.deduction
+}
+
+fn check_table_page(page: Str, definition: Definition) {
+  (content, rows) = (table_of(definition), read_rows(page))
+  expect rows == content.rows
+  expect warns(page) == rows.any(row => row.deduction > row.from)
+
+  error = page.cut_text("Each deduction is within ").1 else panic("the error isn't given")
+  expect read_cents(error.cut(' ').0) == definition.permitted_error
+
+  // Someone who does just as the page says takes what a lookup gives, and never more than the wage.
+  for row in rows {
+    for wage in [row.from, (row.from + row.to) / 2, row.to] {
+      taken = if warns(page) { min(row.deduction, wage) } else { row.deduction }
+      expect taken <= wage and taken == content.look_up(wage)?.deduction
+    }
+  }
+}
+
+// The notice, penciled into the old page, has to give the new one.
+fn check_notice_page(page: Str, old_page: Str, new_page: Str) {
+  (amendments, before, after) = (read_amendments(page), read_rows(old_page), read_rows(new_page))
+  expect warns(page) == (warns(new_page) and not amendments.is_empty())
+
+  // All three pages say the same of each wage from one of these up to the next.
+  edges = (before + after).flat_map(row => [Int(row.from), row.to + 1])
+    + amendments.flat_map(amendment => [amendment.from, amendment.to + 1])
+  for wage in edges {
+    (was, now) = (listed(before, wage), listed(after, wage))
+    covering = amendments.filter(amendment => amendment.from <= wage <= amendment.to)
+    expect covering.map(amendment => (amendment.was, amendment.now))
+      == if was == now { [] } else { [(was, now)] }
+  }
+}
+
+fn released(definition: Definition) -> Release {
+  order = Order { revision: 1, payday: date("2027-04-02") }
+  release.from_draft(Draft(definition), order, 1, date("2027-03-01"), "meg") catch refusal {
+    panic("{refusal}")
+  }
+}
+
+fn check_pages(first: Definition, second: Definition) {
+  (before, after) = (released(first), released(second))
+  (old_page, new_page) = (table_page(before, Frozen.of(after)), table_page(after, none))
+  check_table_page(old_page, first)
+  check_table_page(new_page, second)
+
+  notice = Notice { old_table: "a", new_table: "b", issued_on: date("2027-03-01"), reason: "Typo" }
+  check_notice_page(notice_page(notice, before, after), old_page, new_page)
+}
+
+test "small tables and their notice read back" (first: Sketch, second: Sketch) {
+  check_pages(first.definition(), second.definition())
+}
+
+type Digits = Int where 0 <= it <= 11
+
+// A table of at most some 20 rows, whose wages may have any number of digits.
+data Wide { digits: Digits, start: Cents?, end: Cents, allowance: Cents, percent: Percent }
+
+fn Wide.definition(self) -> Definition {
+  scale = 10.pow(@digits)
+  to = scale - @end % scale
+  from = (@start else 0) % to
+  allowances = [Allowance { name: "personal", amount: @allowance % scale }]
+  Definition {
+    ..tax(),
+    formula: Formula { allowances, rates: [Rate { above: 0, percent: @percent }] },
+    wages: WageRange { from, to },
+    permitted_error: (to - from) / 40,
+  }
+}
+
+test "tables of large amounts and their notice read back" (first: Wide, second: Wide) {
+  check_pages(first.definition(), second.definition())
+}
+
+test "the warning is there for a row that's one cent over a wage, and not for one that's equal" {
+  (from, is_needed) = each((999, true), (1_000, false))
+  definition = Definition { ..tax(), wages: WageRange { from, to: 100_000 } }
+  expect warns(table_page(released(definition), none)) == is_needed
+  check_pages(tax(10), definition)
+}
+
+test "the warning is there if only a later row needs it" {
+  rounding = formula.Rounding { step: 1_000, mode: :up }
+  steep = Formula { rates: [Rate { above: 5, percent: 100 }], rounding }
+  wages = WageRange { from: 0, to: 100 }
+  definition = Definition { ..tax(), formula: steep, wages, permitted_error: 2 }
+  page = table_page(released(definition), none)
+  expect read_rows(page)[0].deduction == 0 and warns(page)
+  check_pages(tax(), definition)
+}
+
+test "the server prints the pages of the right tables" with scenarios {
+  with_server(() => {
+    meg = manager("meg")
+    wages = WageRange { from: 5_000, to: max_cents }
+    definitions = [tax(), Definition { ..tax(35), wages, permitted_error: 1_000_000_000 }]
+    pages = definitions.map(definition => {
+      page = anonymous().get("/tables/{publish(meg, definition, "2027-04-02")}/print").body
+      check_table_page(page, definition)
+      page
+    })
+
+    id = anonymous().get("/corrections").text_at("items.0.id")
+    check_notice_page(anonymous().get("/corrections/{id}/print").body, pages[0], pages[1])
+  })
+}
