@@ -81,8 +81,8 @@ Send an `Idempotency-Key` header to make a write safe to retry.
   another with the next one to come into force, if there are such tables. It gets no others.
 - The changes between two tables list each wage whose row's deduction differs, once, with the right
   amounts, and no other wage.
-- Looking up a wage in a table's range gives an amount within the error, and never more than the wage
-  or the deduction cap.
+- A lookup uses the table in force, and gives an amount within the error, and never more than the
+  wage or the deduction cap. It's only refused if there's no such table, or the wage is outside it.
 - A printed table has a line for each row, and a printed notice one for each change, with each figure
   under its own heading. Either carries the warning to deduct only the wage whenever a row of the
   (new) table could take more, except a notice with no changes. Writing an amount's digits and lining

@@ -59,12 +59,7 @@ pub fn lookup_is_the_same(one: State, other: State, question: Question) -> Proof
   proved require differ_only_in_secrets(one, other), has_no_ties(one)
   claim result
 
-  proof same_table_is_in_force(
-    one,
-    other,
-    Series { name: question.name, period: question.period },
-    question.payday,
-  )
+  proof same_table_is_in_force(one, other, question.series(), question.payday)
   first = outcome(() => tables.answer(one, question))
   second = outcome(() => tables.answer(other, question))
   proof_only(identical(first, second))

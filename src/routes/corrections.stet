@@ -55,6 +55,14 @@ fn show(_: Anyone, request: Request, id: Str) -> NoticeView {
 }
 
 pub fn view(state: State, id: Str) -> NoticeView {
+  claim succeeds == (state.notices.row(id) is not none)
+  claim if succeeds {
+    state.notices.row(id) is some(issued)
+      and state.releases.row(issued.old_table) is some(was)
+      and state.releases.row(issued.new_table) is some(now)
+      and result.changes == changes.between(was.content, now.content)
+  }
+
   notice = error.found(state.notices.get(id))
   (before, after) = (state.release(notice.old_table), state.release(notice.new_table))
   NoticeView {

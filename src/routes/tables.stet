@@ -74,6 +74,9 @@ fn show(_: Anyone, request: Request, id: Str) -> TableView {
 }
 
 pub fn view(state: State, id: Str) -> TableView {
+  claim succeeds == (state.releases.row(id) is not none)
+  claim if succeeds { state.releases.row(id)?.content.rows == result.rows }
+
   released = error.found(state.releases.get(id))
   TableView {
     summary: format.Flat(summary(id, released)),
@@ -96,13 +99,32 @@ pub fn page(state: State, id: Str) -> Text {
 pub data Question is http.Query { name: Name, period: Period, payday: Date, wage: Cents }
 pub data Answer is Json { table_id: Text, row: Row, deduction: Cents }
 
+pub fn Question.series(self) -> Series { Series { name: @name, period: @period } }
+
 fn look_up(_: Anyone, request: Request, question: Question) -> Answer {
   database.read(request, state => answer(state, question))
 }
 
 pub fn answer(state: State, question: Question) -> Answer {
-  series = Series { name: question.name, period: question.period }
-  table_id = state.in_force(series, question.payday)
+  claim if succeeds {
+    state.is_in_force(result.table_id, question.series(), question.payday)
+      and state.releases.row(result.table_id) is some(released)
+      and released.content.look_up(question.wage) is some(found)
+      and result.row == found.row
+      and result.deduction == found.deduction
+  }
+
+  // It's only refused if no table has begun, or the one in force doesn't cover the wage.
+  claim if fails {
+    (every id: Text { not state.has_begun(id, question.series(), question.payday) })
+      or any id: Text {
+        state.is_in_force(id, question.series(), question.payday)
+          and state.releases.row(id)?.content.definition.wages is some(wages)
+          and not (wages.from <= question.wage <= wages.to)
+      }
+  }
+
+  table_id = state.in_force(question.series(), question.payday)
     else fail error.new(404, "No such table is in force on that payday.", code: "no_table")
   found = state.release(table_id).content.look_up(question.wage)
     else fail error.new(422, "That wage is outside the table's range.", code: "wage_out_of_range")
