@@ -64,6 +64,9 @@ multiple of `step`: `down`, `up`, `half_up` or `half_even` (the default is the o
 | | `POST /drafts/:id/release` | Turns the draft into a table with the same id |
 | The admin | `GET`, `POST /staff`; `DELETE /staff/:id` | Adds (`name`, `password`, `role`) and disables a `specialist` or `manager` |
 
+A row near a wage of 0 may deduct more than its lowest wages. The table and its notices then have a
+`warning` to deduct only the wage, which a lookup does by itself.
+
 Lists of tables, notices and drafts take `limit`, and `from`, which is the previous page's `next`.
 Send an `Idempotency-Key` header to make a write safe to retry.
 

@@ -25,7 +25,7 @@ pub spec fn could_take_too_much(content: WageTable) -> Bool {
 }
 
 // For those who read the rows, this stands in for the limit that WageTable.look_up applies.
-fn low_wage_warning(content: WageTable) -> Text? {
+pub fn low_wage_warning(content: WageTable) -> Text? {
   claim result == if could_take_too_much(content) { some(warning) } else { none }
 
   row = try content.rows.first_where(row => row.deduction > row.from)

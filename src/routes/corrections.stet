@@ -48,7 +48,11 @@ pub fn listing(state: State, query: PageQuery) -> Listing<NoticeSummary> {
   Listing { items: found.items.map(((id, notice)) => summary(state, id, notice)), next: found.next }
 }
 
-pub data NoticeView is Json { summary: format.Flat<NoticeSummary>, changes: List<Change> }
+pub data NoticeView is Json {
+  summary: format.Flat<NoticeSummary>,
+  changes: List<Change>,
+  warning: Text?,
+}
 
 fn show(_: Anyone, request: Request, id: Str) -> NoticeView {
   database.read(request, state => view(state, id))
@@ -61,6 +65,7 @@ pub fn view(state: State, id: Str) -> NoticeView {
       and state.releases.row(issued.old_table) is some(was)
       and state.releases.row(issued.new_table) is some(now)
       and result.changes == changes.between(was.content, now.content)
+      and (result.warning is not none) == printing.could_take_too_much(now.content)
   }
 
   notice = error.found(state.notices.get(id))
@@ -68,6 +73,7 @@ pub fn view(state: State, id: Str) -> NoticeView {
   NoticeView {
     summary: format.Flat(summary(state, id, notice)),
     changes: changes.between(before.content, after.content),
+    warning: printing.low_wage_warning(after.content),
   }
 }
 

@@ -67,6 +67,7 @@ pub data TableView is Json {
   corrections: List<Text>,  // the ids of the notices in which another table replaces this one
   formula: Formula,
   rows: List<Row>,
+  warning: Text?,
 }
 
 fn show(_: Anyone, request: Request, id: Str) -> TableView {
@@ -75,7 +76,11 @@ fn show(_: Anyone, request: Request, id: Str) -> TableView {
 
 pub fn view(state: State, id: Str) -> TableView {
   claim succeeds == (state.releases.row(id) is not none)
-  claim if succeeds { state.releases.row(id)?.content.rows == result.rows }
+  claim if succeeds {
+    state.releases.row(id) is some(shown)
+      and result.rows == shown.content.rows
+      and (result.warning is not none) == printing.could_take_too_much(shown.content)
+  }
 
   released = error.found(state.releases.get(id))
   TableView {
@@ -84,6 +89,7 @@ pub fn view(state: State, id: Str) -> TableView {
     corrections: state.notices.all_by(it => it.tables).under(id).keys(),
     formula: released.content.definition.formula,
     rows: released.content.rows,
+    warning: printing.low_wage_warning(released.content),
   }
 }
 

@@ -56,3 +56,16 @@ test "a lookup gives the row's deduction, but never more than the wage" {
     expect ask("2027-04-31", 1).status() == 400
   })
 }
+
+test "a client who reads the rows as JSON is warned, as one who prints them is" {
+  (from, is_needed) = each((999, true), (1_000, false))
+  with_server(() => {
+    meg = manager("meg")
+    _ = publish(meg, tax(10), "2027-04-02")
+    id = publish(meg, Definition { ..tax(), wages: WageRange { from, to: 100_000 } }, "2027-04-02")
+    notice_id = anonymous().get("/corrections").text_at("items.0.id")
+    for path in ["/tables/{id}", "/corrections/{notice_id}"] {
+      expect anonymous().get(path).contains(`"warning":"If a deduction is more`) == is_needed
+    }
+  })
+}
