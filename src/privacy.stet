@@ -81,7 +81,6 @@ pub fn table_page_is_the_same(one: State, other: State, id: Str) -> ProofOnly<Bo
 
   first = outcome(() => tables.page(one, id))
   second = outcome(() => tables.page(other, id))
-  proof same_table_replaces(one, other, id)
   proof same_page_is_printed(one, other, id)
   proof_only(identical(first, second))
 }
