@@ -3,7 +3,8 @@
 ## Open questions
 - **May a row deduct something from a wage that owes nothing?** With as few rows as possible, it
   may have to: if 50 cents of error is permitted, the first row may deduct 50 cents from every wage under
-  the allowance. The rows follow the spec, but nobody is told to deduct more than the wage itself.
+  the allowance. The rows follow the spec, but nobody is told to deduct more than the wage itself: a
+  lookup stops at the wage, and a table or a notice carries a warning, on paper and in JSON.
 - **Must a row's deduction be rounded as its formula's is?** We assume not, since that can take more
   rows. It's any whole number of cents, and its error is measured from the formula's rounded result.
 - **Who approves a worked example, and does a release need one?** We assume that a manager does, and
@@ -21,13 +22,17 @@
 5. Only a manager releases a table, and only for a future payday. After that, it never changes.
 6. A correction lists every wage whose deduction changed, with the right amount, and no other wage.
 7. Nobody is told to deduct more than the wage, or more than the formula's cap.
+8. Only a manager approves an example, removes an approved one, or deletes a draft that has one.
+9. On a payday, the table in force is the one with the latest payday up to then, and of several, the
+   latest edition.
+10. A table that replaces another has a notice, which compares those two.
+11. A printed page gives just its table's rows, or its notice's changes.
+12. Drafts and examples are for staff alone, even once their table is released.
 
 ## Other rules
 - A formula's amounts are for one pay period, and aren't scaled from a year. Each period has its own table.
 - A rate is from 0 to 100 percent, and thresholds rise. Pay under the first threshold isn't charged.
 - A name has only a-z, 0-9 and hyphens. Tables with the same name and period are numbered as editions.
-- On a payday, the table in force is the one with the latest payday up to then, and of several, the
-  latest edition.
 - Any release that replaces a table is a correction, and gets a notice even if no deduction changed.
   If a table is already released for a later payday, its notice is reissued against the new one.
 - A notice compares the rows as they're printed, and includes wages that only one of its tables covers.
@@ -35,9 +40,8 @@
   Between specialists, the last save wins.
 - An example that isn't approved never blocks a release. An approved one counts even if its wage is
   outside the table's range, and stays approved when the formula is revised or the table is copied.
-- Only a manager can remove an approved example, or delete a draft that has one.
 - A manager can do all that a specialist can, and the admin all that a manager can.
-- Released tables, their formulas and notices are public. Drafts and examples are for staff alone.
+- Released tables, their formulas and notices are public. Who released a table isn't.
 - The limits are 10,000 rows in a table, 50 rates, 50 allowances, 200 examples in a draft, 10,000
   drafts, and 100,000,000,000 cents in an amount. A draft that needs more rows can be saved, but not
   previewed or released.

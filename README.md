@@ -71,34 +71,47 @@ Lists of tables, notices and drafts take `limit`, and `from`, which is the previ
 Send an `Idempotency-Key` header to make a write safe to retry.
 
 ## What's proved
+**Rows**
 - Every whole-cent wage in a table's range is in exactly one row, whose deduction is within the
   permitted error of the formula's. No table with fewer rows could do that.
-- A released table has its draft's formula and examples, and every approved one agrees to the cent.
-- A table is released for a payday after the bureau's today. Tables and notices never change afterward.
-- Only a manager or the admin releases a table, or adds, edits or removes an approved example. A
-  specialist's copy of a table has just that table's approvals.
-- The table in force on a payday is the one of that name and period with the latest payday up to
-  then, and of several, the latest edition. A table stays in force until the payday of the one that's
-  named as its replacement, which is then in force.
-- A release gets a notice that compares it with the table that was in force on its payday, and
-  another with the next one to come into force, if there are such tables. It gets no others.
 - The changes between two tables list each wage whose row's deduction differs, once, with the right
   amounts, and no other wage.
+
+**Releases,** for every route that writes
+- A released table has its draft's formula and examples, and every approved one agrees to the cent.
+- A table is released for a payday after the bureau's today. Tables and notices never change afterward.
+  Working out today's date in the bureau's time zone is only tested.
+- Only a manager or the admin releases a table, or adds, edits or removes an approval. A draft that a
+  specialist starts has no approvals, or just those of the table that it copies. Signing in, and so
+  finding the caller's role, is only tested.
+- A release gets a notice that compares it with the table that was in force on its payday, and
+  another with the next one to come into force, if there are such tables. No other notice is issued.
+
+**What clients are told**
+- The table in force on a payday is the one of that name and period with the latest payday up to
+  then, and of several, the latest edition. A table is in force from its own payday until that of the
+  one that's found to replace it, which is then in force.
 - A lookup uses the table in force, and gives an amount within the error, and never more than the
-  wage or the deduction cap. It's only refused if there's no such table, or the wage is outside it.
-- A printed table has a line for each row, and a printed notice one for each change, with each figure
-  under its own heading. Either carries the warning to deduct only the wage whenever a row of the
-  (new) table could take more, except a notice with no changes. Writing an amount's digits and lining
-  up the columns are only tested.
-- No public reply or refusal depends on a draft, a worked example or who released a table. For
-  `GET /tables`, that's proved of drafts and of each item, but not of the items' order or paging.
-  The routes for clients can't read a released table's examples at all, or they wouldn't compile.
+  wage or the deduction cap. A well-formed one is only refused if there's no such table, or the wage
+  is outside it.
+- A table's reply has its rows, and a notice's has the changes between its two tables. Each has a
+  `warning` just when a row of the (new) table could take more than the wage.
+- A printed table has a line for each row, and a printed notice one for each change, with the figures
+  in the order of the headings. Whenever a row of the (new) table could take more than the wage, the
+  page carries the warning, unless it's a notice with no changes. Writing an amount's digits, lining
+  up the columns, the lines above them and which tables a route prints are only tested.
+- No reply or refusal about tables, notices or lookups depends on a draft, a worked example or who
+  released a table. For `GET /tables`, that's proved of drafts and of each item, and the order and
+  paging are only tested. The proof says nothing of timing or of how ids are made.
 
-The proofs about saved data trust the store's library.
+The proofs about replies stop at the value that a handler returns, before it's written as JSON, and
+cover today's routes. Whatever routes are added, only the modules release, draft and state can read a
+released table's examples. The proofs about saved data trust the store's library, including the order
+and uniqueness of its indexes.
 
-**Checked at run time, on every write:** a new table is in force on its own payday, which
-rests on how editions are numbered.
+**Checked at run time, on every write:** a new table is in force on its own payday, which rests on how
+editions are numbered, and there are at most 10,000 drafts.
 
-**Only tested:** today's date in
-the bureau's time zone; sign-in and who may call each route; the JSON and the printed pages; and
-behavior under races, crashes and disk faults.
+**Also only tested:** that each route accepts those who may use it and refuses others, the JSON, and
+behavior under races, crashes and disk faults. Generated runs of releases are compared with a plain
+calendar, generated pages are read back, and the server is run with and without a secret example.
