@@ -64,6 +64,17 @@ test "correcting this year's table reissues the notice for next year's" {
   })
 }
 
+test "correcting next year's table tells clients how it differs from this year's" {
+  with_server(() => {
+    meg = manager("meg")
+    current = publish(meg, tax(20), "2027-04-02")
+    mistaken = publish(meg, tax(52), "2028-04-07")
+    next = publish(meg, tax(25), "2028-04-07")
+    expect anonymous().get("/tables/{current}").text_at("replaced_by") == next
+    expect replacements() == [(current, mistaken), (mistaken, next), (current, next)]
+  })
+}
+
 test "when two corrections are released at once, the second is compared with the first" {
   with_server(() => {
     managers = [manager("meg"), manager("mo")]
