@@ -1,6 +1,6 @@
 // Compares the server with a clerk who writes each release on a wall calendar. The clerk shares no
 // code with timeline.stet, and never compares editions.
-import server/scenarios { anonymous, kill, start }
+import server/scenarios { Reply, anonymous, kill, start }
 import ./definition { Definition, Period }
 import ./samples { tax }
 import ./scenes { manager, publish, replacements, with_server }
@@ -58,11 +58,14 @@ fn Clerk.replacement_for(self, entry: Entry) -> Text? {
   none
 }
 
+fn look_up(subject: Subject, payday: Str) -> Reply {
+  anonymous().get("/lookup?name={subject.title}&period={subject.period}&payday={payday}&wage=50000")
+}
+
 fn Clerk.check_lookups(self) {
   for subject in Subject.all {
     for day, payday in days {
-      query = "name={subject.title}&period={subject.period}&payday={payday}&wage=50000"
-      answer = anonymous().get("/lookup?{query}")
+      answer = look_up(subject, payday)
       match @calendar.get((subject, day)) {
         some(id) => expect answer.text_at("table_id") == id
         none => expect answer.text_at("error") == "no_table"
@@ -115,6 +118,19 @@ fn Clerk.check_nobody_is_stranded(self, notices: [(Text, Text)]) {
   }
 }
 
+// Whenever a client has to change tables from one payday to the next, one notice compares the two.
+// This asks only the server, so it holds even if the clerk has the wrong idea of a correction.
+fn check_each_changeover_is_announced(notices: [(Text, Text)]) {
+  for subject in Subject.all {
+    answers = days.map(payday => look_up(subject, payday))
+    used =
+      answers.filter(answer => answer.status() == 200).map(answer => answer.text_at("table_id"))
+    for at in 1..used.size {
+      expect used[at - 1] == used[at] or notices.has((used[at - 1], used[at]))
+    }
+  }
+}
+
 fn play(actions: [Action]) {
   with_server(() => {
     meg = manager("meg")
@@ -139,6 +155,7 @@ fn play(actions: [Action]) {
     clerk.check_lookups()
     clerk.check_tables()
     clerk.check_nobody_is_stranded(replacements())
+    check_each_changeover_is_announced(replacements())
   })
 }
 

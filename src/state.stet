@@ -111,6 +111,11 @@ pub State is saved_state.Stored {
         return false
       }
 
+      if before.in_force_before(series, payday) is some(outgoing)
+          and not after.has_notice(outgoing, id) {
+        return false
+      }
+
       after.has_notice(id, before.next_in_force(series, payday) else return true)
     })
 

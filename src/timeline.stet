@@ -49,6 +49,25 @@ pub fn State.in_force(self, series: Series, payday: Date) -> Text? {
   @last_through(series.name, series.period.name, payday.day_number())
 }
 
+// Returns the id of the table to use on the day before a payday.
+pub fn State.in_force_before(self, series: Series, payday: Date) -> Text? {
+  claim if result is some(id) {
+    every eve: Date {
+      if eve.day_number() + 1 == payday.day_number() { @is_in_force(id, series, eve) }
+    }
+  }
+
+  claim if result is none {
+    every id: Text {
+      every day: Date {
+        if day < payday { not @has_begun(id, series, day) }
+      }
+    }
+  }
+
+  @last_through(series.name, series.period.name, payday.day_number() - 1)
+}
+
 pub fn State.edition_count(self, series: Series) -> Int {
   @releases.all_by(it => it.timeline).under((series.name, series.period.name)).count()
 }
