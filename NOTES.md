@@ -25,7 +25,8 @@
 8. Only a manager approves an example, removes an approved one, or deletes a draft that has one.
 9. On a payday, the table in force is the one with the latest payday up to then, and of several, the
    latest edition.
-10. A table that replaces another has a notice, which compares those two.
+10. Whenever the table in force changes from one day to the next, a notice compares those two. So
+    does one for a release and the table that was until then in force on its payday.
 11. A printed page gives just its table's rows, or its notice's changes.
 12. Drafts and examples are for staff alone, even once their table is released.
 
@@ -34,7 +35,8 @@
 - A rate is from 0 to 100 percent, and thresholds rise. Pay under the first threshold isn't charged.
 - A name has only a-z, 0-9 and hyphens. Tables with the same name and period are numbered as editions.
 - Any release that replaces a table is a correction, and gets a notice even if no deduction changed.
-  If a table is already released for a later payday, its notice is reissued against the new one.
+  If a table is already released for a later payday, its notice is reissued against the new one. If
+  one is already released for the same payday, the notice against the table before it is reissued.
 - A notice compares the rows as they're printed, and includes wages that only one of its tables covers.
 - A release names the draft's revision, and is refused if the definition has been saved again since.
   Between specialists, the last save wins.

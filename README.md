@@ -84,8 +84,9 @@ Send an `Idempotency-Key` header to make a write safe to retry.
 - Only a manager or the admin releases a table, or adds, edits or removes an approval. A draft that a
   specialist starts has no approvals, or just those of the table that it copies. Signing in, and so
   finding the caller's role, is only tested.
-- A release gets a notice that compares it with the table that was in force on its payday, and
-  another with the next one to come into force, if there are such tables. No other notice is issued.
+- A release gets notices that compare it with the table that was in force on its payday, the one in
+  force the day before, and the next one to come into force, if there are such tables. No other
+  notice is issued.
 
 **What clients are told**
 - The table in force on a payday is the one of that name and period with the latest payday up to

@@ -36,6 +36,10 @@ type Clerk {
 fn Clerk.record(edit self, id: Text, subject: Subject, day: Int) {
   displaced: Text? = @calendar.get((subject, day))
   if displaced is some(old_id) { @notices.push((old_id, id)) }
+  if @calendar.get((subject, day - 1)) is some(outgoing) and displaced != outgoing {
+    @notices.push((outgoing, id))
+  }
+
   for later in day..days.size {
     written: Text? = @calendar.get((subject, later))
     if written != displaced and written is some(next_id) {

@@ -153,7 +153,7 @@ pub State is saved_state.Stored {
   }
 }
 
-// Whether it compares a table that's being released with the one before it or the one after it.
+// Whether it compares a table that's being released with one that it replaces, or the next one.
 fn is_about_new_table(before: State, after: State, notice: Notice) -> Bool {
   is_first = not before.releases.has(notice.old_table)
   id = if is_first { notice.old_table } else { notice.new_table }
@@ -164,6 +164,7 @@ fn is_about_new_table(before: State, after: State, notice: Notice) -> Bool {
     before.next_in_force(series, payday) == notice.new_table
   } else {
     before.in_force(series, payday) == notice.old_table
+      or before.in_force_before(series, payday) == notice.old_table
   }
 }
 

@@ -37,6 +37,10 @@ fn add_notice(edit state: State, old_table: Str, new_table: Str) {
 
 // Returns the name of the first rule that the change breaks.
 fn broken_rule(role: Role, change: fn(edit State)) -> Text? {
+  broken_rule_after(_ => {}, role, change)
+}
+
+fn broken_rule_after(set_up: fn(edit State), role: Role, change: fn(edit State)) -> Text? {
   var before = State {}
   before.drafts.insert("proposed", draft_with_example(none))
   before.drafts.insert("approved", draft_with_example("meg"))
@@ -46,6 +50,7 @@ fn broken_rule(role: Role, change: fn(edit State)) -> Text? {
   before.drafts.insert("released", levy_draft("meg"))
   before.releases.insert("released", released(levy_draft("meg"), edition: 1))
   add_notice(edit before, "older", "released")
+  set_up(edit before)
 
   var after = copy before
   var tx = saved_state.fake_tx("someone", date("2027-03-01").start_of_day(), role.rank)
@@ -132,6 +137,35 @@ test "there's a notice whenever one table replaces another" {
     state.releases.insert("correction", released(Draft(levy()), payday))
     if is_announced { add_notice(edit state, old_table, new_table) }
   })
+}
+
+test "a table that corrects a future one is compared with it, and with the one before" {
+  (has_first, has_second) = (each(false, true), each(false, true))
+  broken = broken_rule_after(
+    state => state.releases.insert("mistaken", released(Draft(levy()), "2027-05-01")),
+    :manager,
+    state => {
+      state.releases.insert("correction", released(Draft(levy()), "2027-05-01", edition: 3))
+      if has_first { add_notice(edit state, "mistaken", "correction") }
+      if has_second { add_notice(edit state, "released", "correction") }
+    },
+  )
+
+  missing = "there's a notice whenever one table replaces another"
+  expect broken == if has_first and has_second { none } else { some(missing) }
+}
+
+test "a table isn't compared with one that has already been replaced by then" {
+  broken = broken_rule_after(
+    state => state.releases.insert("newer", released(Draft(levy()), "2027-04-30")),
+    :manager,
+    state => {
+      state.releases.insert("correction", released(Draft(levy()), "2027-05-01", edition: 3))
+      for old_table in ["newer", "released"] { add_notice(edit state, old_table, "correction") }
+    },
+  )
+
+  expect broken == "a notice is of one table replacing another"
 }
 
 test "a notice is of one table replacing another" {

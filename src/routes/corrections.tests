@@ -59,8 +59,13 @@ test "correcting this year's table reissues the notice for next year's" {
     mistaken = publish(meg, tax(52), "2028-04-07")
     next = publish(meg, tax(25), "2028-04-07")
     corrected = publish(meg, tax(21), "2027-05-07")
-    expect replacements()
-      == [(current, mistaken), (mistaken, next), (current, corrected), (corrected, next)]
+    expect replacements() == [
+      (current, mistaken),
+      (mistaken, next),
+      (current, next),
+      (current, corrected),
+      (corrected, next),
+    ]
   })
 }
 

@@ -40,19 +40,30 @@ fn release_draft(caller: Manager, request: Request, id: Str, order: Order) -> Re
 // Call this before the release is saved, while the table that it replaces is still in force.
 fn announce(edit state: State, edit tx: Tx, id: Str, released: Release, reason: Reason) {
   (series, issued_on) = (released.content.definition.series(), released.released_on)
-  if state.in_force(series, released.payday) is some(old_table) {
+  replaced = state.in_force(series, released.payday)
+  if replaced is some(old_table) {
     state.notices.insert(tx.new_id(), Notice { old_table, new_table: id, issued_on, reason })
+  }
+
+  // If that table was for the same payday, it will never be used, and clients come to this one
+  // straight from the one before it.
+  if state.in_force_before(series, released.payday) is some(old_table) and replaced != old_table {
+    notice = Notice { old_table, new_table: id, issued_on, reason: new_table_corrected }
+    state.notices.insert(tx.new_id(), notice)
   }
 
   // A table that's already released for a later payday now follows this one, so the changes that
   // clients were told to expect on that day are out of date.
   if state.next_in_force(series, released.payday) is some(new_table) {
-    notice = Notice { old_table: id, new_table, issued_on, reason: reissued }
+    notice = Notice { old_table: id, new_table, issued_on, reason: old_table_corrected }
     state.notices.insert(tx.new_id(), notice)
   }
 }
 
-const reissued: Reason = "Reissued, because the table before this payday has been corrected."
+const new_table_corrected: Reason = "Reissued, because this payday's table has been corrected."
+
+const old_table_corrected: Reason =
+  "Reissued, because the table before this payday has been corrected."
 
 fn explain(refusal: Refusal) -> error.Error {
   match refusal {
