@@ -68,6 +68,24 @@ test "a page never sends its reader to an edition that won't come into force" wi
   })
 }
 
+test "a notice says so if its table has since been replaced" with scenarios {
+  mistaken = each(tax(20), tax(52))  // The first gives a notice with no changes.
+  with_server(() => {
+    meg = manager("meg")
+    _ = publish(meg, tax(20), "2027-04-02")
+    _ = publish(meg, mistaken, "2027-05-07")
+    path = "/corrections/{anonymous().get("/corrections").text_at("items.0.id")}"
+    expect not anonymous().get(path).contains("replaced")
+    expect not anonymous().get("{path}/print").contains("replaced")
+
+    corrected = publish(meg, tax(25), "2027-05-07")
+    expect anonymous()
+      .get("{path}/print")
+      .contains("From 2027-05-07, this is replaced by edition 3.")
+    expect anonymous().get(path).text_at("new_table_replaced_by") == corrected
+  })
+}
+
 test "a notice says so if nothing changed" with scenarios {
   with_server(() => {
     meg = manager("meg")
