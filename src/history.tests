@@ -78,19 +78,22 @@ fn Clerk.check_lookups(self) {
   }
 }
 
+// Whatever gives a table's figures names the table that replaces it, in JSON and on paper.
+fn Clerk.check_end(self, entry: Entry, path: Str, field: Str) {
+  (shown, page) = (anonymous().get(path), anonymous().get("{path}/print").body)
+  if @entries.first_where(other => @replacement_for(entry) == other.id) is some(next) {
+    expect page.contains("From {days[next.day]}, this is replaced by edition {next.edition}.\n")
+    expect shown.text_at(field) == next.id
+  } else {
+    expect not shown.contains("replaced") and not page.contains("replaced")
+  }
+}
+
 fn Clerk.check_tables(self) {
   for entry in @entries {
     shown = anonymous().get("/tables/{entry.id}")
-    page = anonymous().get("/tables/{entry.id}/print").body
     expect shown.int_at("edition") == entry.edition and shown.text_at("payday") == days[entry.day]
-
-    successor = @entries.first_where(other => @replacement_for(entry) == other.id)
-    if successor is some(next) {
-      expect shown.text_at("replaced_by") == next.id
-      expect page.contains("From {days[next.day]}, this is replaced by edition {next.edition}.\n")
-    } else {
-      expect not shown.contains("replaced") and not page.contains("replaced")
-    }
+    @check_end(entry, "/tables/{entry.id}", "replaced_by")
 
     listed = List.filled_by(shown.int_at("corrections.size"), at => {
       notice = anonymous().get("/corrections/{shown.text_at("corrections.{at}")}")
@@ -98,6 +101,16 @@ fn Clerk.check_tables(self) {
     })
 
     expect listed.sorted() == @notices.filter(((old_id, _)) => old_id == entry.id).sorted()
+  }
+}
+
+fn Clerk.check_notices(self) {
+  listed = anonymous().get("/corrections")
+  for at in 0..listed.int_at("items.size") {
+    path = "/corrections/{listed.text_at("items.{at}.id")}"
+    new_id = listed.text_at("items.{at}.new_table.id")
+    entry = @entries.first_where(entry => entry.id == new_id) else panic("it was never released")
+    @check_end(entry, path, "new_table_replaced_by")
   }
 }
 
@@ -158,6 +171,7 @@ fn play(actions: [Action]) {
 
     clerk.check_lookups()
     clerk.check_tables()
+    clerk.check_notices()
     clerk.check_nobody_is_stranded(replacements())
     check_each_changeover_is_announced(replacements())
   })
