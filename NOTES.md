@@ -27,7 +27,8 @@
    latest edition.
 10. Whenever the table in force changes from one day to the next, a notice compares those two. So
     does one for a release and the table that was until then in force on its payday.
-11. A printed page gives just its table's rows, or its notice's changes.
+11. A printed page gives just its table's rows, or its notice's changes, and says from when another
+    table replaces those figures.
 12. Drafts and examples are for staff alone, even once their table is released.
 
 ## Other rules

@@ -54,7 +54,7 @@ multiple of `step`: `down`, `up`, `half_up` or `half_even` (the default is the o
 |-|-|-|
 | Anyone | `GET /tables`, `/tables/:id`, `/tables/:id/print` | Shows released tables, and what replaces each |
 | | `GET /lookup?name&period&payday&wage` | Finds a wage in the table that's in force |
-| | `GET /corrections`, `/corrections/:id`, `/corrections/:id/print` | Shows notices, newest first |
+| | `GET /corrections`, `/corrections/:id`, `/corrections/:id/print` | Shows notices, newest first. Each one's page and JSON say if its new table is replaced in turn |
 | All staff | `POST /login`, `/logout`, `/password` | The last takes `old_password` and `new_password` |
 | | `GET`, `POST /drafts`; `GET`, `PUT`, `DELETE /drafts/:id` | Keeps drafts, and shows whether each example agrees |
 | | `GET /drafts/:id/rows` | Previews the rows |
@@ -96,7 +96,8 @@ Send an `Idempotency-Key` header to make a write safe to retry.
   wage or the deduction cap. A well-formed one is only refused if there's no such table, or the wage
   is outside it.
 - A table's reply has its rows, and a notice's has the changes between its two tables. Each has a
-  `warning` just when a row of the (new) table could take more than the wage.
+  `warning` just when a row of the (new) table could take more than the wage, and names the table
+  that replaces that one.
 - A printed table has a line for each row, and a printed notice one for each change, with the figures
   in the order of the headings. Whenever a row of the (new) table could take more than the wage, the
   page carries the warning, unless it's a notice with no changes. Writing an amount's digits, lining

@@ -114,7 +114,7 @@ fn check_pages(first: Definition, second: Definition) {
   check_table_page(new_page, second)
 
   notice = Notice { old_table: "a", new_table: "b", issued_on: date("2027-03-01"), reason: "Typo" }
-  check_notice_page(notice_page(notice, before, after), old_page, new_page)
+  check_notice_page(notice_page(notice, before, after, none), old_page, new_page)
 }
 
 test "small tables and their notice read back" (first: Sketch, second: Sketch) {

@@ -33,21 +33,31 @@ pub fn low_wage_warning(content: WageTable) -> Text? {
   warning
 }
 
+// Each page with a table's figures has this line, so that nobody goes on using them for too long.
+fn replacement_line(replacement: Frozen<Release>?) -> Text {
+  successor = replacement else return ""
+  "From {successor.payday}, this is replaced by edition {successor.edition}.\n"
+}
+
 pub fn table_page(released: Release, replacement: Frozen<Release>?) -> Text {
   claim result.ends_with(columns(row_lines(released.content.rows)))
   claim if could_take_too_much(released.content) { result.contains(warning) }
 
   var heading = "{title(released)}\nFor paydays from {released.payday}.\n"
-  if replacement is some(successor) {
-    heading.add("From {successor.payday}, this is replaced by edition {successor.edition}.\n")
-  }
+  heading.add(replacement_line(replacement))
 
   permitted_error = amount(released.content.definition.permitted_error)
   heading.add("Each deduction is within {permitted_error} of the formula's.\n")
   page(heading, released.content, columns(row_lines(released.content.rows)))
 }
 
-pub fn notice_page(notice: Notice, before: Release, after: Release) -> Text {
+// `replacement` is the table that replaces `after` in its turn.
+pub fn notice_page(
+  notice: Notice,
+  before: Release,
+  after: Release,
+  replacement: Frozen<Release>?,
+) -> Text {
   claim if changes.between(before.content, after.content).is_empty() {
     result.ends_with(no_change)
   } else {
@@ -57,6 +67,7 @@ pub fn notice_page(notice: Notice, before: Release, after: Release) -> Text {
 
   var heading = "Correction issued {notice.issued_on}: {title(after)}\n"
   heading.add("This replaces edition {before.edition} for paydays from {after.payday}.\n")
+  heading.add(replacement_line(replacement))
   if not notice.reason.is_blank() { heading.add("{notice.reason}\n") }
 
   found = changes.between(before.content, after.content)

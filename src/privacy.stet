@@ -4,6 +4,7 @@
 import error
 import time { Date }
 import ./definition { Series }
+import ./notice { Notice }
 import ./printing
 import ./release { Release }
 import ./routes/corrections
@@ -86,20 +87,22 @@ pub fn table_page_is_the_same(one: State, other: State, id: Str) -> ProofOnly<Bo
 }
 
 pub fn notice_is_the_same(one: State, other: State, id: Str) -> ProofOnly<Bool> fails nothing {
-  proved require differ_only_in_secrets(one, other)
+  proved require differ_only_in_secrets(one, other), has_no_ties(one)
   claim result
 
   first = outcome(() => corrections.view(one, id))
   second = outcome(() => corrections.view(other, id))
+  proof same_table_ends_notice(one, other, id)
   proof_only(identical(first, second))
 }
 
 pub fn notice_page_is_the_same(one: State, other: State, id: Str) -> ProofOnly<Bool> fails nothing {
-  proved require differ_only_in_secrets(one, other)
+  proved require differ_only_in_secrets(one, other), has_no_ties(one)
   claim result
 
   first = outcome(() => corrections.page(one, id))
   second = outcome(() => corrections.page(other, id))
+  proof same_notice_is_printed(one, other, id)
   proof_only(identical(first, second))
 }
 

@@ -48,3 +48,56 @@ proof fn pages_match(
     next?.edition == other_next?.edition
   claim printing.table_page(one, next) == printing.table_page(other, other_next)
 }
+
+proof fn same_table_ends_notice(one: State, other: State, id: Str) {
+  require differ_only_in_secrets(one, other), has_no_ties(one)
+  claim if one.notices.row(id) is some(notice) {
+    if one.replacement_for(notice.new_table) returns first {
+      if other.replacement_for(notice.new_table) returns second { first == second }
+    }
+  }
+
+  if one.notices.row(id) is some(notice) { same_table_replaces(one, other, notice.new_table) }
+}
+
+proof fn same_notice_is_printed(one: State, other: State, id: Str) {
+  require differ_only_in_secrets(one, other), has_no_ties(one)
+  claim if corrections.page(one, id) returns first {
+    if corrections.page(other, id) returns second { first == second }
+  }
+
+  same_table_ends_notice(one, other, id)
+  if one.notices.row(id) is some(notice)
+      and one.releases.row(notice.old_table) is some(was)
+      and one.releases.row(notice.new_table) is some(now)
+      and other.releases.row(notice.old_table) is some(other_was)
+      and other.releases.row(notice.new_table) is some(other_now) {
+    notices_match(notice, was, now, none, other_was, other_now, none)
+    if one.replacement_for(notice.new_table) is some(next_id) {
+      notices_match(
+        notice,
+        was,
+        now,
+        one.releases.row(next_id),
+        other_was,
+        other_now,
+        other.releases.row(next_id),
+      )
+    }
+  }
+}
+
+proof fn notices_match(
+  notice: Notice,
+  was: Release,
+  now: Release,
+  next: Frozen<Release>?,
+  other_was: Release,
+  other_now: Release,
+  other_next: Frozen<Release>?,
+) {
+  require look_alike(was, other_was), look_alike(now, other_now)
+  require next?.payday == other_next?.payday, next?.edition == other_next?.edition
+  claim printing.notice_page(notice, was, now, next)
+    == printing.notice_page(notice, other_was, other_now, other_next)
+}

@@ -50,6 +50,7 @@ pub fn listing(state: State, query: PageQuery) -> Listing<NoticeSummary> {
 
 pub data NoticeView is Json {
   summary: format.Flat<NoticeSummary>,
+  new_table_replaced_by: Text?,
   changes: List<Change>,
   warning: Text?,
 }
@@ -64,6 +65,7 @@ pub fn view(state: State, id: Str) -> NoticeView {
     state.notices.row(id) is some(issued)
       and state.releases.row(issued.old_table) is some(was)
       and state.releases.row(issued.new_table) is some(now)
+      and result.new_table_replaced_by == state.replacement_for(issued.new_table)
       and result.changes == changes.between(was.content, now.content)
       and (result.warning is not none) == printing.could_take_too_much(now.content)
   }
@@ -72,6 +74,7 @@ pub fn view(state: State, id: Str) -> NoticeView {
   (before, after) = (state.release(notice.old_table), state.release(notice.new_table))
   NoticeView {
     summary: format.Flat(summary(state, id, notice)),
+    new_table_replaced_by: state.replacement_for(notice.new_table),
     changes: changes.between(before.content, after.content),
     warning: printing.low_wage_warning(after.content),
   }
@@ -83,5 +86,7 @@ fn print(_: Anyone, request: Request, id: Str) -> Response {
 
 pub fn page(state: State, id: Str) -> Text {
   notice = error.found(state.notices.get(id))
-  printing.notice_page(notice, state.release(notice.old_table), state.release(notice.new_table))
+  (before, after) = (state.release(notice.old_table), state.release(notice.new_table))
+  replacement = state.replacement_for(notice.new_table).map(other => state.release(other))
+  printing.notice_page(notice, before, after, replacement)
 }

@@ -78,6 +78,7 @@ pub fn view(state: State, id: Str) -> TableView {
   claim succeeds == (state.releases.row(id) is not none)
   claim if succeeds {
     state.releases.row(id) is some(shown)
+      and result.replaced_by == state.replacement_for(id)
       and result.rows == shown.content.rows
       and (result.warning is not none) == printing.could_take_too_much(shown.content)
   }
