@@ -80,6 +80,17 @@ test "correcting next year's table tells clients how it differs from this year's
   })
 }
 
+test "a series' first notice doesn't say that it's reissued, or that a table was corrected" {
+  with_server(() => {
+    meg = manager("meg")
+    next = publish(meg, tax(25), "2028-04-07")
+    current = publish(meg, tax(20), "2027-04-02")
+    expect replacements() == [(current, next)]
+    expect anonymous().get("/corrections").text_at("items.0.reason")
+      == "A table has been added for earlier paydays."
+  })
+}
+
 test "when two corrections are released at once, the second is compared with the first" {
   with_server(() => {
     managers = [manager("meg"), manager("mo")]
