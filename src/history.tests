@@ -148,6 +148,18 @@ fn check_each_changeover_is_announced(notices: [(Text, Text)]) {
   }
 }
 
+// The service only says that a notice is reissued if it has announced a change on that payday
+// before.
+fn check_reissues_have_originals() {
+  listed = anonymous().get("/corrections")
+  var announced = Set<List<Text>>()
+  for at in reverse 0..listed.int_at("items.size") {
+    change = ["name", "period", "payday"].map(key => listed.text_at("items.{at}.new_table.{key}"))
+    if listed.text_at("items.{at}.reason").starts_with("Reissued") { expect announced.has(change) }
+    announced.add(change)
+  }
+}
+
 fn play(actions: [Action]) {
   with_server(() => {
     meg = manager("meg")
@@ -174,6 +186,7 @@ fn play(actions: [Action]) {
     clerk.check_notices()
     clerk.check_nobody_is_stranded(replacements())
     check_each_changeover_is_announced(replacements())
+    check_reissues_have_originals()
   })
 }
 
