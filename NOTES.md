@@ -38,6 +38,8 @@
 - Any release that replaces a table is a correction, and gets a notice even if no deduction changed.
   If a table is already released for a later payday, its notice is reissued against the new one. If
   one is already released for the same payday, the notice against the table before it is reissued.
+- A manager's reason is public, and goes only on the notice against the table that was in force on
+  the release's payday. The service words the reasons of the others.
 - A notice compares the rows as they're printed, and includes wages that only one of its tables covers.
 - A release names the draft's revision, and is refused if the definition has been saved again since.
   Between specialists, the last save wins.

@@ -91,6 +91,26 @@ test "a series' first notice doesn't say that it's reissued, or that a table was
   })
 }
 
+test "the manager's reason goes with the table that's corrected, and each reissue says why" {
+  with_server(() => {
+    meg = manager("meg")
+    for payday in ["2027-04-02", "2027-05-07", "2027-06-04"] { _ = publish(meg, tax(), payday) }
+    order = `{"revision":1,"payday":"2027-05-07","reason":"Typo"}`
+    expect meg.post("/drafts/{new_draft(meg, tax(21))}/release", order).status() == 201
+
+    listed = anonymous().get("/corrections")
+    for at, (old_edition, new_edition, reason) in [
+      (4, 3, "Reissued, because the table before this payday has been corrected."),
+      (1, 4, "Reissued, because this payday's table has been corrected."),
+      (2, 4, "Typo"),
+    ] {
+      expect listed.int_at("items.{at}.old_table.edition") == old_edition
+      expect listed.int_at("items.{at}.new_table.edition") == new_edition
+      expect listed.text_at("items.{at}.reason") == reason
+    }
+  })
+}
+
 test "when two corrections are released at once, the second is compared with the first" {
   with_server(() => {
     managers = [manager("meg"), manager("mo")]

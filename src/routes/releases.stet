@@ -55,11 +55,13 @@ fn announce(edit state: State, edit tx: Tx, id: Str, released: Release, reason: 
   // A table that's already released for a later payday now follows this one, so the changes that
   // clients were told to expect on that day are out of date.
   if state.next_in_force(series, released.payday) is some(new_table) {
-    notice = Notice { old_table: id, new_table, issued_on, reason: old_table_corrected }
+    why = if replaced is none { old_table_added } else { old_table_corrected }
+    notice = Notice { old_table: id, new_table, issued_on, reason: why }
     state.notices.insert(tx.new_id(), notice)
   }
 }
 
+const old_table_added: Reason = "A table has been added for earlier paydays."
 const new_table_corrected: Reason = "Reissued, because this payday's table has been corrected."
 
 const old_table_corrected: Reason =
