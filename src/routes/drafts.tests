@@ -37,7 +37,8 @@ test "the preview follows each revision" with scenarios {
   with_server(() => {
     sam = specialist("sam")
     id = new_draft(sam, tax(20))
-    expect sam.get("/drafts/{id}/rows").int_at("rows.size") == 8
+    first = sam.get("/drafts/{id}/rows")
+    expect first.int_at("revision") == 1 and first.int_at("rows.size") == 8
 
     expect sam.put("/drafts/{id}", json.encode(tax(10))).int_at("revision") == 2
     expect sam.get("/drafts/{id}").json_at("definition") == json.encode(tax(10))

@@ -1,7 +1,9 @@
 import tasks
 import server/scenarios
 import /src/samples { tax }
-import /src/scenes { manager, new_draft, new_example, specialist, with_server }
+import /src/scenes {
+  admin, hire, manager, new_draft, new_example, session, specialist, with_server,
+}
 
 with scenarios
 
@@ -34,6 +36,23 @@ test "only a manager approves an example, or removes one that's approved" {
     expect meg.delete(example).status() == 204
     expect meg.post("{example}/approve", "").status() == 404
     expect sam.get("/drafts/{id}").int_at("examples.size") == 0
+  })
+}
+
+test "an approval names its first manager, and a removal leaves the other examples" {
+  with_server(() => {
+    meg_id = hire(admin(), "meg", "manager").text_at("id")
+    (meg, mo) = (session("meg"), manager("mo"))
+    id = new_draft(meg, tax())
+    paths = [1, 2, 3].map(wage => new_example(meg, id, wage, 0))
+    for client in [meg, mo] {
+      expect client.post("{paths[2]}/approve", "").text_at("approved_by") == meg_id
+    }
+
+    expect meg.delete(paths[1]).status() == 204
+    left = meg.get("/drafts/{id}")
+    expect left.int_at("examples.size") == 2
+    expect left.int_at("examples.0.wage") == 1 and left.int_at("examples.1.wage") == 3
   })
 }
 

@@ -1,7 +1,7 @@
 import server/scenarios { Reply, anonymous }
 import /src/definition { Definition }
 import /src/samples { tax }
-import /src/scenes { manager, publish, with_server }
+import /src/scenes { manager, new_draft, publish, release_for, with_server }
 
 with scenarios
 
@@ -67,5 +67,51 @@ test "a client who reads the rows as JSON is warned, as one who prints them is" 
     for path in ["/tables/{id}", "/corrections/{notice_id}"] {
       expect anonymous().get(path).contains(`"warning":"If a deduction is more`) == is_needed
     }
+  })
+}
+
+test "a table is published with the definition that was drafted" {
+  with_server(() => {
+    definition = Definition { ..tax(), formula: Formula { ..tax().formula, deduction_cap: 15_000 } }
+    meg = manager("meg")
+    id = new_draft(meg, definition)
+    drafted = meg.get("/drafts/{id}")
+    expect release_for(meg, id, "2027-04-02").status() == 201
+
+    shown = anonymous().get("/tables/{id}")
+    for field in ["name", "period", "formula", "wages", "permitted_error"] {
+      expect shown.json_at(field) == drafted.json_at("definition.{field}")
+    }
+
+    expect shown.int_at("row_count") == shown.int_at("rows.size")
+    expect shown.text_at("released_on") == "2027-03-01"
+  })
+}
+
+// Follows `next` to the end of a list, and returns one field of each item.
+fn read_pages(path: Str, limit: Int, field: Str) -> List<Text> {
+  var found = List<Text>(), from = ""
+  for _ in 0..10 {
+    page = anonymous().get("{path}?limit={limit}&from={from}")
+    expect page.int_at("items.size") <= limit
+    for at in 0..page.int_at("items.size") { found.push(page.text_at("items.{at}.{field}")) }
+    if page.json_at("next") == "null" { return found }
+    from = page.text_at("next")
+  }
+
+  panic("the list doesn't end")
+}
+
+test "pages of any size give each table and each notice once, in order" {
+  limit = each(1..=6)
+  with_server(() => {
+    meg = manager("meg")
+    april = publish(meg, tax(), "2027-04-02")
+    may = publish(meg, tax(), "2027-05-07")
+    may_again = publish(meg, tax(), "2027-05-07")
+    levy = publish(meg, Definition { ..tax(), name: "levy" }, "2027-06-04")
+    march = publish(meg, tax(), "2027-03-05")
+    expect read_pages("/tables", limit, "id") == [levy, march, april, may, may_again]
+    expect read_pages("/corrections", limit, "old_table.id") == [march, april, may, april]
   })
 }
