@@ -4,11 +4,27 @@
 - **May a row deduct something from a wage that owes nothing?** With as few rows as possible, it
   may have to: if 50 cents of error is permitted, the first row may deduct 50 cents from every wage under
   the allowance. The rows follow the spec, but nobody is told to deduct more than the wage itself: a
-  lookup stops at the wage, and a table or a notice carries a warning, on paper and in JSON.
+  lookup stops at the wage, and a table or a notice carries a warning, on paper and in JSON. In
+  README.md's example, a wage of 5.00 still loses all of it. A row deducts the middle of what its wages
+  owe, even where 0 would be within the error. The alternative is that those who owe nothing get an
+  exact row, which can take one row more than the fewest.
 - **Must a row's deduction be rounded as its formula's is?** We assume not, since that can take more
   rows. It's any whole number of cents, and its error is measured from the formula's rounded result.
 - **Who approves a worked example, and does a release need one?** We assume that a manager does, and
   that a draft with no approved examples can be released.
+- **Does an approved example bind one draft, or every table of that name and period?** We assume one
+  draft, and the copies of its table, since new rates make old examples wrong. So a blocked formula can
+  be typed into a new draft, which a manager can release with no examples. The alternative is to refuse
+  a release that has no approved example.
+- **Should each specialist have a quota of drafts, and be able to delete a copy?** We assume that staff
+  are trusted. One of them can use all 10,000 drafts, or fill 512 MB with some 1,500 copies of a table
+  that has 200 long examples. Other specialists then can't add drafts, and only a manager can delete
+  copies that have approvals. Lookups and releases go on working.
+- **May clients know when a table's draft was started?** We assume so. A table keeps its draft's id,
+  which encodes that time. The alternative is a new id at release.
+- **Does a table that's corrected twice before its payday need a notice from each earlier edition?** We
+  assume not. The last edition is compared with the one that it corrects, and with the table in force
+  the day before. A client who printed an earlier one follows the notices in turn, or prints the last.
 - **How is a client told of a correction?** We assume that they read a public list of notices, or
   are handed a printed one. Nothing is sent to them.
 - **Can a correction reach back to past paydays, or a release be withdrawn?** We assume not. A mistake

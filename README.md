@@ -12,6 +12,7 @@ clients which wage ranges changed, and by how much.
 
 It listens on `HOST` and `PORT` (127.0.0.1:8080), and keeps its data in the folder `DATA` (data/).
 `TIME_ZONE` (UTC) decides which paydays are in the future. When you deploy it, set `HOSTS` to its names.
+The data is held in memory, and the most drafts that the limits allow would take about 2.5 GB.
 
 Amounts are whole cents, and a range includes both its ends. This releases a table and corrects it:
 
@@ -86,7 +87,7 @@ Send an `Idempotency-Key` header to make a write safe to retry.
   finding the caller's role, is only tested.
 - A release gets notices that compare it with the table that was in force on its payday, the one in
   force the day before, and the next one to come into force, if there are such tables. No other
-  notice is issued.
+  notice is issued. Their reasons are only tested.
 
 **What clients are told**
 - The table in force on a payday is the one of that name and period with the latest payday up to
@@ -101,15 +102,17 @@ Send an `Idempotency-Key` header to make a write safe to retry.
 - A printed table has a line for each row, and a printed notice one for each change, with the figures
   in the order of the headings. Whenever a row of the (new) table could take more than the wage, the
   page carries the warning, unless it's a notice with no changes. Writing an amount's digits, lining
-  up the columns, the lines above them and which tables a route prints are only tested.
+  up the columns, the lines above them (such as when the table is replaced) and which tables a route
+  prints are only tested.
 - No reply or refusal about tables, notices or lookups depends on a draft, a worked example or who
   released a table. For `GET /tables`, that's proved of drafts and of each item, and the order and
   paging are only tested. The proof says nothing of timing or of how ids are made.
 
-The proofs about replies stop at the value that a handler returns, before it's written as JSON, and
-cover today's routes. Whatever routes are added, only the modules release, draft and state can read a
-released table's examples. The proofs about saved data trust the store's library, including the order
-and uniqueness of its indexes.
+The proofs about replies cover the function to which each of today's public handlers passes the
+state, and stop at its result, before that's written as JSON. Whatever routes are added, only the
+modules release, draft and state can read a released table's examples, and only the drafts' routes
+can copy them to a draft. That drafts are shown only to staff is only tested. The proofs about saved
+data trust the store's library, including the order and uniqueness of its indexes.
 
 **Checked at run time, on every write:** a new table is in force on its own payday, which rests on how
 editions are numbered, and there are at most 10,000 drafts.
