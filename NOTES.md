@@ -8,27 +8,6 @@
   README.md's example, a wage of 5.00 still loses all of it. A row deducts the middle of what its wages
   owe, even where 0 would be within the error. The alternative is that those who owe nothing get an
   exact row, which can take one row more than the fewest.
-- **Must a row's deduction be rounded as its formula's is?** We assume not, since that can take more
-  rows. It's any whole number of cents, and its error is measured from the formula's rounded result.
-- **Who approves a worked example, and does a release need one?** We assume that a manager does, and
-  that a draft with no approved examples can be released.
-- **Does an approved example bind one draft, or every table of that name and period?** We assume one
-  draft, and the copies of its table, since new rates make old examples wrong. So a blocked formula can
-  be typed into a new draft, which a manager can release with no examples. The alternative is to refuse
-  a release that has no approved example.
-- **Should each specialist have a quota of drafts, and be able to delete a copy?** We assume that staff
-  are trusted. One of them can use all 10,000 drafts, or fill 512 MB with some 1,500 copies of a table
-  that has 200 long examples. Other specialists then can't add drafts, and only a manager can delete
-  copies that have approvals. Lookups and releases go on working.
-- **May clients know when a table's draft was started?** We assume so. A table keeps its draft's id,
-  which encodes that time. The alternative is a new id at release.
-- **Does a table that's corrected twice before its payday need a notice from each earlier edition?** We
-  assume not. The last edition is compared with the one that it corrects, and with the table in force
-  the day before. A client who printed an earlier one follows the notices in turn, or prints the last.
-- **How is a client told of a correction?** We assume that they read a public list of notices, or
-  are handed a printed one. Nothing is sent to them.
-- **Can a correction reach back to past paydays, or a release be withdrawn?** We assume not. A mistake
-  is mended by releasing another table, for a future payday.
 
 ## Rules that must always hold
 1. Every whole-cent wage in a table's range is in exactly one row.
@@ -50,10 +29,15 @@
 ## Other rules
 - A formula's amounts are for one pay period, and aren't scaled from a year. Each period has its own table.
 - A rate is from 0 to 100 percent, and thresholds rise. Pay under the first threshold isn't charged.
+- A row's deduction is any whole number of cents, whatever the formula's rounding. Its error is
+  measured from the formula's rounded result.
 - A name has only a-z, 0-9 and hyphens. Tables with the same name and period are numbered as editions.
 - Any release that replaces a table is a correction, and gets a notice even if no deduction changed.
   If a table is already released for a later payday, its notice is reissued against the new one. If
   one is already released for the same payday, the notice against the table before it is reissued.
+- A table that's corrected twice before its payday gets no notice from its first edition to its last.
+- Notices aren't sent. Clients read the public list of them, or are handed a printed one.
+- Nothing is backdated or withdrawn. A mistake is mended by releasing another table, for a future payday.
 - A manager's reason is public, and goes only on the notice against the table that was in force on
   the release's payday. The service words the reasons of the others.
 - A notice compares the rows as they're printed, and includes wages that only one of its tables covers.
@@ -61,8 +45,13 @@
   Between specialists, the last save wins.
 - An example that isn't approved never blocks a release. An approved one counts even if its wage is
   outside the table's range, and stays approved when the formula is revised or the table is copied.
+- A manager may release a draft that has no approved examples. An approved example binds only its own
+  draft and the copies of its table, and not a new draft with the same name and period.
+- Staff are trusted, so nobody has a quota of drafts. Any of them may delete a draft that has no
+  approvals, but a copy that has some takes a manager, as any such draft does.
 - A manager can do all that a specialist can, and the admin all that a manager can.
 - Released tables, their formulas and notices are public. Who released a table isn't.
+- A table keeps its draft's id, which shows when that draft was started.
 - The limits are 10,000 rows in a table, 50 rates, 50 allowances, 200 examples in a draft, 10,000
   drafts, and 100,000,000,000 cents in an amount. A draft that needs more rows can be saved, but not
   previewed or released.
