@@ -1,0 +1,2 @@
+
+1977990340 6836 13 2 4352

@@ -1,0 +1,1 @@
+:,ÞÙ›‘m^™àÏŠ’¨´$¡õ(Šæ~_þ'0ƒ t¯#
