@@ -19,6 +19,22 @@ pub fn tax(percent: Percent = 20) -> Definition {
   }
 }
 
+// The first example in README.md.
+pub fn income_tax(from: Cents = 0, to: Cents = 60_000) -> Definition {
+  Definition {
+    name: "income-tax",
+    period: :weekly,
+    formula: Formula {
+      wage_cap: 500_000,
+      allowances: [Allowance { name: "personal", amount: 20_000 }],
+      rates: [Rate { above: 0, percent: 20 }, Rate { above: 30_000, percent: 40 }],
+      deduction_cap: 150_000,
+    },
+    wages: WageRange { from, to },
+    permitted_error: 1_000,
+  }
+}
+
 pub type Small = Int where 0 <= it <= 120
 pub type Tiny = Int where 0 <= it <= 6
 pub type WholePercent = Int where 0 <= it <= 100

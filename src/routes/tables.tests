@@ -1,6 +1,6 @@
 import server/scenarios { Reply, anonymous }
 import /src/definition { Definition }
-import /src/samples { tax }
+import /src/samples { income_tax, tax }
 import /src/scenes { manager, new_draft, publish, release_for, with_server }
 
 with scenarios
@@ -54,6 +54,19 @@ test "a lookup gives the row's deduction, but never more than the wage" {
 
     expect ask("2027-04-02", -1).status() == 400
     expect ask("2027-04-31", 1).status() == 400
+  })
+}
+
+test "a wage that owes nothing loses nothing, in a lookup or on paper" {
+  with_server(() => {
+    id = publish(manager("meg"), Definition { ..income_tax(), name: "tax" }, "2027-04-02")
+    expect [500, 20_000, 25_002, 25_003].map(wage => ask("2027-04-02", wage).int_at("deduction"))
+      == [0, 0, 0, 2_001]
+
+    page = anonymous().get("/tables/{id}/print")
+    expect page.body.lines().has("     0.00   250.02       0.00")
+    expect not page.contains("deduct only the wage")
+    expect not anonymous().get("/tables/{id}").contains("warning")
   })
 }
 
