@@ -78,6 +78,15 @@ pub State is saved_state.Stored {
       tx.keeps_rule("a release has its draft's definition and examples", matches_draft)
     proved require kept_matches_draft
 
+    spares_exempt = releases.all_changes(before.releases, (_, _, new_release) => {
+      released = new_release else return true
+      released.content.spares_exempt_wages()
+    })
+
+    kept_spares_exempt =
+      tx.keeps_rule("a new table takes nothing from a wage that owes nothing", spares_exempt)
+    proved require kept_spares_exempt
+
     today = calendar.today(tx.now)
     is_in_future = releases.all_new_values(
       before.releases,

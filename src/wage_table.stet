@@ -51,6 +51,15 @@ pub spec fn is_accurate(definition: Definition, wage: Int, deduction: Int) -> Bo
   (deduction - definition.formula.due(wage)).abs() <= definition.permitted_error
 }
 
+// Whether the rows take nothing from any wage that owes nothing.
+pub spec fn spares_exempt(definition: Definition, rows: [Row]) -> Bool {
+  every row in rows {
+    every wage in row.from..=row.to {
+      if definition.formula.due(wage) == 0 { row.deduction == 0 }
+    }
+  }
+}
+
 // Whether these rows would do as the definition's table, however they were chosen.
 pub spec fn is_acceptable(definition: Definition, rows: [Row]) -> Bool {
   spans(rows, definition.wages) and every row in rows {
@@ -65,6 +74,7 @@ pub fn build(definition: Definition, max_rows: Size) -> WageTable? {
     built.definition == definition and built.rows.size <= max_rows
   }
 
+  claim if result is some(built) { spares_exempt(definition, built.rows) }
   claim if result is none {
     every other: List<Row> {
       if is_acceptable(definition, other) { other.size > max_rows }
@@ -116,6 +126,21 @@ fn longest_row(definition: Definition, from: Cents) -> Row {
   Row { from, to: inside, deduction: (lowest + definition.formula.deduction(inside)) / 2 }
 }
 
+// This isn't one of the type's claims, since a table that an earlier build released may fail it.
+pub fn WageTable.spares_exempt_wages(self) -> Bool {
+  claim result == spares_exempt(@definition, @rows)
+
+  prove every row in @rows {
+    every wage in row.from..=row.to {
+      @definition.formula.due(row.from) <= @definition.formula.due(wage)
+    }
+  } by {
+    formula.higher_wage_never_owes_less(@definition.formula, row.from, wage)
+  }
+
+  @rows.all(row => row.deduction == 0 or @definition.formula.deduction(row.from) > 0)
+}
+
 // Returns none if the wage is outside the table's range.
 pub fn WageTable.row_for(self, wage: Cents) -> Row? {
   claim (result is not none) == (@definition.wages.from <= wage <= @definition.wages.to)
@@ -143,6 +168,10 @@ pub fn WageTable.look_up(self, wage: Cents) -> Lookup? {
   claim if result is some(found) { found.deduction <= wage }
   claim if result is some(found) and @definition.formula.deduction_cap is some(cap) {
     found.deduction <= found.row.deduction <= cap
+  }
+
+  claim if result is some(found) and spares_exempt(@definition, @rows) {
+    if @definition.formula.due(wage) == 0 { found.deduction == 0 }
   }
 
   row = try @row_for(wage)

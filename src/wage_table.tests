@@ -50,6 +50,16 @@ fn fewest_rows(definition: Definition) -> Int {
   fewest[owed.size]
 }
 
+test "no wage that owes nothing is charged, by its row or by a lookup" (sketch: Sketch) {
+  definition = sketch.definition()
+  built = samples.table_of(definition)
+  for wage in definition.wages.from..=definition.wages.to {
+    if definition.formula.deduction(wage) == 0 {
+      expect built.row_for(wage)?.deduction == 0 and built.look_up(wage)?.deduction == 0
+    }
+  }
+}
+
 test "a small table is right at every wage, and no other division is shorter" (sketch: Sketch) {
   definition = sketch.definition()
   rows = rows_of(definition)
