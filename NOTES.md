@@ -1,34 +1,34 @@
 # Notes
 
 ## Open questions
-- **May a row deduct something from a wage that owes nothing?** With as few rows as possible, it
-  may have to: if 50 cents of error is permitted, the first row may deduct 50 cents from every wage under
-  the allowance. The rows follow the spec, but nobody is told to deduct more than the wage itself: a
-  lookup stops at the wage, and a table or a notice carries a warning, on paper and in JSON. In
-  README.md's example, a wage of 5.00 still loses all of it. A row deducts the middle of what its wages
-  owe, even where 0 would be within the error. The alternative is that those who owe nothing get an
-  exact row, which can take one row more than the fewest.
+None.
 
 ## Rules that must always hold
 1. Every whole-cent wage in a table's range is in exactly one row.
 2. A row's deduction is within the permitted error of the formula, for every wage that it covers.
-3. No table with fewer rows would keep those two rules.
-4. No table is released while an approved worked example disagrees with its formula.
-5. Only a manager releases a table, and only for a future payday. After that, it never changes.
-6. A correction lists every wage whose deduction changed, with the right amount, and no other wage.
-7. Nobody is told to deduct more than the wage, or more than the formula's cap.
-8. Only a manager approves an example, removes an approved one, or deletes a draft that has one.
-9. On a payday, the table in force is the one with the latest payday up to then, and of several, the
-   latest edition.
-10. Whenever the table in force changes from one day to the next, a notice compares those two. So
+3. In a preview or a new release, a row that covers a wage that owes nothing deducts 0. What counts is
+   the formula's final, rounded result. A table that's already released keeps its rows, even if they
+   charge such a wage.
+4. No table with fewer rows would keep those three rules.
+5. No table is released while an approved worked example disagrees with its formula.
+6. Only a manager releases a table, and only for a future payday. After that, it never changes.
+7. A correction lists every wage whose deduction changed, with the right amount, and no other wage.
+8. Nobody is told to deduct more than the wage, or more than the formula's cap.
+9. Only a manager approves an example, removes an approved one, or deletes a draft that has one.
+10. On a payday, the table in force is the one with the latest payday up to then, and of several, the
+    latest edition.
+11. Whenever the table in force changes from one day to the next, a notice compares those two. So
     does one for a release and the table that was until then in force on its payday.
-11. A printed page gives just its table's rows, or its notice's changes, and says from when another
+12. A printed page gives just its table's rows, or its notice's changes, and says from when another
     table replaces those figures.
-12. Drafts and examples are for staff alone, even once their table is released.
+13. Drafts and examples are for staff alone, even once their table is released.
 
 ## Other rules
 - A formula's amounts are for one pay period, and aren't scaled from a year. Each period has its own table.
 - A rate is from 0 to 100 percent, and thresholds rise. Pay under the first threshold isn't charged.
+- Rows are made from the lowest wage up, each as long as it can be. One that deducts 0 by rule 3 runs
+  to the last wage that owes no more than the permitted error. Each other row deducts the middle of
+  what its wages owe, rounded down.
 - A row's deduction is any whole number of cents, whatever the formula's rounding. Its error is
   measured from the formula's rounded result.
 - A name has only a-z, 0-9 and hyphens. Tables with the same name and period are numbered as editions.
@@ -53,5 +53,5 @@
 - Released tables, their formulas and notices are public. Who released a table isn't.
 - A table keeps its draft's id, which shows when that draft was started.
 - The limits are 10,000 rows in a table, 50 rates, 50 allowances, 200 examples in a draft, 10,000
-  drafts, and 100,000,000,000 cents in an amount. A draft that needs more rows can be saved, but not
-  previewed or released.
+  drafts, and 100,000,000,000 cents in an amount. The row that deducts 0 counts too. A draft that needs
+  more rows can be saved, but not previewed or released.

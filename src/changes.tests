@@ -6,11 +6,18 @@ test "a new cap only changes the wages at the top" {
   capped = Definition { ..tax(), formula: Formula { ..tax().formula, deduction_cap: 15_000 } }
   expect between(table_of(tax()), table_of(capped)) == [
     Change {
-      from: 90_033,
+      from: 85_033,
+      to: 95_037,
+      old_deduction: 14_007,
+      new_deduction: 14_003,
+      difference: -4,
+    },
+    Change {
+      from: 95_038,
       to: 100_000,
-      old_deduction: 15_003,
-      new_deduction: 14_503,
-      difference: -500,
+      old_deduction: 15_504,
+      new_deduction: 14_003,
+      difference: -1_501,
     },
   ]
 }

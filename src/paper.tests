@@ -7,7 +7,7 @@ import ./money { Cents, WageRange, max_cents }
 import ./notice { Notice }
 import ./printing { notice_page, table_page }
 import ./release { Order, Release }
-import ./samples { Sketch, date, table_of, tax }
+import ./samples { Sketch, date, flat_tax, table_of, tax }
 import ./scenes { manager, publish, with_server }
 import ./wage_table { Row }
 
@@ -144,8 +144,8 @@ test "tables of large amounts and their notice read back" (first: Wide, second: 
 }
 
 test "the warning is there for a row that's one cent over a wage, and not for one that's equal" {
-  (from, is_needed) = each((999, true), (1_000, false))
-  definition = Definition { ..tax(), wages: WageRange { from, to: 100_000 } }
+  (from, is_needed) = each((1_999, true), (2_000, false))
+  definition = flat_tax(50, from, 100_000, permitted_error: 1_000)  // Its first row deducts 2,000.
   expect warns(table_page(released(definition), none)) == is_needed
   check_pages(tax(10), definition)
 }

@@ -30,11 +30,11 @@ test "a table and its correction are printed" with scenarios {
       For paydays from 2027-04-02.
       From 2027-04-09, this is replaced by edition 2.
       Each deduction is within 10.00 of the formula's.
-      If a deduction is more than the wage, deduct only the wage.
 
       Wage from  Wage to  Deduction
-           0.00   300.02      10.00
-         300.03   400.00      30.00
+           0.00   250.02       0.00
+         250.03   350.07      20.01
+         350.08   400.00      35.01
 
       """
 
@@ -43,11 +43,12 @@ test "a table and its correction are printed" with scenarios {
       This replaces edition 1 for paydays from 2027-04-09.
 
       Wage from  Wage to    Was    Now   Change
-           0.00     9.99  10.00      -  removed
-         280.02   300.02  10.00  30.01   +20.01
-         300.03   360.05  30.00  30.01    +0.01
-         360.06   400.00  30.00  46.26   +16.26
-         400.01   410.00      -  46.26    added
+           0.00     9.99   0.00      -  removed
+         240.02   250.02   0.00  20.01   +20.01
+         320.06   350.07  20.01  40.02   +20.01
+         350.08   400.00  35.01  40.02    +5.01
+         400.01   400.09      -  40.02    added
+         400.10   410.00      -  51.26    added
 
       """
   })

@@ -41,6 +41,8 @@ pub fn from_draft(draft: Draft, order: Order, edition: Int, today: Date, manager
       and result.released_on == today
   }
 
+  claim if succeeds { result.content.spares_exempt_wages() }
+
   // A release is only refused for a reason that's true.
   claim if fails Refusal.stale_revision { order.revision != draft.revision }
   claim if fails Refusal.payday_not_in_future { order.payday <= today }

@@ -19,6 +19,12 @@ pub fn tax(percent: Percent = 20) -> Definition {
   }
 }
 
+// One rate on all pay, with no allowance.
+pub fn flat_tax(percent: Percent, from: Cents, to: Cents, permitted_error: Cents) -> Definition {
+  formula = Formula { rates: [Rate { above: 0, percent }] }
+  Definition { ..tax(), formula, wages: WageRange { from, to }, permitted_error }
+}
+
 // The first example in README.md.
 pub fn income_tax(from: Cents = 0, to: Cents = 60_000) -> Definition {
   Definition {

@@ -1,4 +1,5 @@
-// Divides a range of wages into as few rows as the permitted error allows.
+// Divides a range of wages into as few rows as the permitted error allows, without charging a wage
+// that owes nothing.
 import server/store
 import ./definition { Definition }
 import ./formula
@@ -40,11 +41,14 @@ spec fn ends_are_accurate(definition: Definition, row: Row) -> Bool {
     and 0 <= definition.formula.deduction(row.to) - row.deduction <= definition.permitted_error
 }
 
-// No single deduction would suit both the row's first wage and the wage after its last.
+// No single deduction would suit both the row's first wage and the wage after its last. Only 0
+// suits a wage that owes nothing, though a table that an earlier build released may charge one.
 spec fn is_longest(definition: Definition, row: Row) -> Bool {
   if row.to >= definition.wages.to { return true }
-  rise = definition.formula.deduction(row.to + 1) - definition.formula.deduction(row.from)
+  lowest = definition.formula.deduction(row.from)
+  rise = definition.formula.deduction(row.to + 1) - lowest
   rise > 2 * definition.permitted_error
+    or (lowest == 0 and row.deduction == 0 and rise > definition.permitted_error)
 }
 
 pub spec fn is_accurate(definition: Definition, wage: Int, deduction: Int) -> Bool {
@@ -62,7 +66,7 @@ pub spec fn spares_exempt(definition: Definition, rows: [Row]) -> Bool {
 
 // Whether these rows would do as the definition's table, however they were chosen.
 pub spec fn is_acceptable(definition: Definition, rows: [Row]) -> Bool {
-  spans(rows, definition.wages) and every row in rows {
+  spans(rows, definition.wages) and spares_exempt(definition, rows) and every row in rows {
     every wage in row.from..=row.to { is_accurate(definition, wage, row.deduction) }
   }
 }
@@ -85,9 +89,11 @@ pub fn build(definition: Definition, max_rows: Size) -> WageTable? {
   while rows.size < max_rows {
     invariant from == if rows.last() is some(last) { last.to + 1 } else { definition.wages.from }
     invariant definition.wages.from <= from <= definition.wages.to
+    invariant every row in rows { row.deduction == 0 or definition.formula.due(row.from) > 0 }
 
     row = longest_row(definition, from)
     rows.push(row)
+    proof first_wage_owes_least(definition, rows)
     if row.to == definition.wages.to { return WageTable { definition, rows } }
     from = row.to + 1
   }
@@ -102,14 +108,18 @@ pub fn build(definition: Definition, max_rows: Size) -> WageTable? {
 }
 
 // A row can go on until the formula has risen by twice the permitted error, if it deducts the
-// amount halfway up. The formula never falls, so a binary search finds that wage.
+// amount halfway up. One whose first wage owes nothing deducts nothing, so it only has room for
+// half that rise. The formula never falls, so a binary search finds the last wage.
 fn longest_row(definition: Definition, from: Cents) -> Row {
   require from <= definition.wages.to
   claim result.from == from and from <= result.to <= definition.wages.to
   claim ends_are_accurate(definition, result) and is_longest(definition, result)
+  claim if definition.formula.due(from) == 0 { result.deduction == 0 }
 
   lowest = definition.formula.deduction(from)
-  limit = lowest + 2 * definition.permitted_error
+  is_exempt = lowest == 0
+  limit = lowest + definition.permitted_error * if is_exempt { 1 } else { 2 }
+
   var inside: Int = from, outside = definition.wages.to + 1
   while outside - inside > 1 {
     invariant from <= inside < outside <= definition.wages.to + 1
@@ -123,21 +133,15 @@ fn longest_row(definition: Definition, from: Cents) -> Row {
   }
 
   proof formula.higher_wage_never_owes_less(definition.formula, from, inside)
-  Row { from, to: inside, deduction: (lowest + definition.formula.deduction(inside)) / 2 }
+  deduction = if is_exempt { 0 } else { (lowest + definition.formula.deduction(inside)) / 2 }
+  Row { from, to: inside, deduction }
 }
 
 // This isn't one of the type's claims, since a table that an earlier build released may fail it.
 pub fn WageTable.spares_exempt_wages(self) -> Bool {
   claim result == spares_exempt(@definition, @rows)
 
-  prove every row in @rows {
-    every wage in row.from..=row.to {
-      @definition.formula.due(row.from) <= @definition.formula.due(wage)
-    }
-  } by {
-    formula.higher_wage_never_owes_less(@definition.formula, row.from, wage)
-  }
-
+  proof first_wage_owes_least(@definition, @rows)
   @rows.all(row => row.deduction == 0 or @definition.formula.deduction(row.from) > 0)
 }
 

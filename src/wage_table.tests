@@ -3,11 +3,11 @@ import ./samples { Sketch, tax }
 
 fn rows_of(definition: Definition) -> List<Row> { samples.table_of(definition).rows }
 
-test "a row lasts until the formula has risen by twice the permitted error" {
+test "a row lasts until the formula has risen by twice the permitted error, or once from 0" {
   expect rows_of(Definition { ..tax(), wages: WageRange { from: 0, to: 45_000 } }) == [
-    Row { from: 0, to: 30_002, deduction: 1_000 },
-    Row { from: 30_003, to: 40_007, deduction: 3_001 },
-    Row { from: 40_008, to: 45_000, deduction: 4_501 },
+    Row { from: 0, to: 25_002, deduction: 0 },
+    Row { from: 25_003, to: 35_007, deduction: 2_001 },
+    Row { from: 35_008, to: 45_000, deduction: 4_001 },
   ]
 }
 
@@ -26,8 +26,8 @@ test "a range of one wage has one exact row" {
 }
 
 test "a table may have just as many rows as the limit" {
-  expect build(tax(), 8)?.rows.size == 8
-  expect build(tax(), 7) is none
+  expect build(tax(), 9)?.rows.size == 9
+  expect build(tax(), 8) is none
 }
 
 // Tries every way of dividing the wages, and doesn't assume that the formula never falls.
@@ -39,9 +39,8 @@ fn fewest_rows(definition: Definition) -> Int {
     for start in reverse 0..owed.size {
       low = min(low, owed[start])
       high = max(high, owed[start])
-      if high - definition.permitted_error <= low + definition.permitted_error {
-        best = min(best, fewest[start] + 1)
-      }
+      most_deducted = if low == 0 { 0 } else { low + definition.permitted_error }
+      if high - definition.permitted_error <= most_deducted { best = min(best, fewest[start] + 1) }
     }
 
     fewest.push(best)

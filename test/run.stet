@@ -23,7 +23,7 @@ fn largest_definition(allowance: Int) -> Text {
     List.filled(50, json.object().put("name", "n".repeat(200)).put("amount", allowance).finish())
   rates =
     List.filled_by(50, at => json.object().put("above", at * 100).put("percent", 51 + at).finish())
-  `{"name":"tax","period":"yearly","wages":{"from":0,"to":HIGHEST},"permitted_error":5000000,`.replace(
+  `{"name":"tax","period":"yearly","wages":{"from":0,"to":HIGHEST},"permitted_error":5000300,`.replace(
     "HIGHEST",
     "{highest_wage}",
   )

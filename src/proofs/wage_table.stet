@@ -15,6 +15,17 @@ proof fn stays_ahead(definition: Definition, rows: [Row], other: [Row], at: Int)
   }
 }
 
+// So a row covers a wage that owes nothing just when it begins with one.
+proof fn first_wage_owes_least(definition: Definition, rows: [Row]) {
+  claim every row in rows {
+    every wage in row.from..=row.to {
+      definition.formula.due(row.from) <= definition.formula.due(wage)
+    }
+  } by {
+    formula.higher_wage_never_owes_less(definition.formula, row.from, wage)
+  }
+}
+
 proof fn count_in_first_rows(rows: [Row], wages: WageRange, wage: Cents, size: Int) {
   require is_unbroken(rows, wages), 1 <= size <= rows.size
   claim rows[..size].count(row => row.from <= wage <= row.to)

@@ -28,7 +28,8 @@ test "a correction tells clients which wages changed, and by how much" {
     expect notice.text_at("reason") == "The cap was left out."
     expect notice.text_at("new_table.payday") == "2027-04-09"
     expect notice.json_at("changes")
-      == `[{"from":90033,"to":100000,"old_deduction":15003,"new_deduction":14503,"difference":-500}]`
+      == `[{"from":85033,"to":95037,"old_deduction":14007,"new_deduction":14003,"difference":-4},`
+        + `{"from":95038,"to":100000,"old_deduction":15504,"new_deduction":14003,"difference":-1501}]`
   })
 }
 

@@ -38,13 +38,14 @@ test "the preview follows each revision" with scenarios {
     sam = specialist("sam")
     id = new_draft(sam, tax(20))
     first = sam.get("/drafts/{id}/rows")
-    expect first.int_at("revision") == 1 and first.int_at("rows.size") == 8
+    expect first.int_at("revision") == 1 and first.int_at("rows.size") == 9
 
     expect sam.put("/drafts/{id}", json.encode(tax(10))).int_at("revision") == 2
     expect sam.get("/drafts/{id}").json_at("definition") == json.encode(tax(10))
     rows = sam.get("/drafts/{id}/rows")
-    expect rows.int_at("revision") == 2 and rows.int_at("rows.size") == 4
-    expect rows.json_at("rows.0") == `{"from":0,"to":40004,"deduction":1000}`
+    expect rows.int_at("revision") == 2 and rows.int_at("rows.size") == 5
+    expect rows.json_at("rows.0") == `{"from":0,"to":30004,"deduction":0}`
+    expect rows.json_at("rows.1") == `{"from":30005,"to":50014,"deduction":2001}`
   })
 }
 

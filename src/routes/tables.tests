@@ -1,6 +1,6 @@
 import server/scenarios { Reply, anonymous }
 import /src/definition { Definition }
-import /src/samples { income_tax, tax }
+import /src/samples { flat_tax, income_tax, tax }
 import /src/scenes { manager, new_draft, publish, release_for, with_server }
 
 with scenarios
@@ -33,22 +33,18 @@ test "a lookup uses the table that's in force on its payday" {
 
 test "a lookup gives the row's deduction, but never more than the wage" {
   with_server(() => {
-    _ = publish(
-      manager("meg"),
-      Definition { ..tax(), wages: WageRange { from: 1, to: 100_000 } },
-      "2027-04-02",
-    )
+    _ = publish(manager("meg"), flat_tax(50, 1, 10_000, permitted_error: 1_000), "2027-04-02")
     for (wage, deduction) in [
       (1, 1),
-      (1_001, 1_000),
-      (30_002, 1_000),
-      (30_003, 3_001),
-      (100_000, 15_003),
+      (1_002, 1_001),
+      (4_002, 1_001),
+      (4_003, 3_002),
+      (10_000, 4_501),
     ] {
       expect ask("2027-04-02", wage).int_at("deduction") == deduction
     }
 
-    for wage in [0, 100_001] {
+    for wage in [0, 10_001] {
       expect ask("2027-04-02", wage).text_at("error") == "wage_out_of_range"
     }
 
@@ -71,11 +67,11 @@ test "a wage that owes nothing loses nothing, in a lookup or on paper" {
 }
 
 test "a client who reads the rows as JSON is warned, as one who prints them is" {
-  (from, is_needed) = each((999, true), (1_000, false))
+  (from, is_needed) = each((1_999, true), (2_000, false))  // The first row deducts 2,000.
   with_server(() => {
     meg = manager("meg")
     _ = publish(meg, tax(10), "2027-04-02")
-    id = publish(meg, Definition { ..tax(), wages: WageRange { from, to: 100_000 } }, "2027-04-02")
+    id = publish(meg, flat_tax(50, from, 100_000, permitted_error: 1_000), "2027-04-02")
     notice_id = anonymous().get("/corrections").text_at("items.0.id")
     for path in ["/tables/{id}", "/corrections/{notice_id}"] {
       expect anonymous().get(path).contains(`"warning":"If a deduction is more`) == is_needed
