@@ -1,5 +1,5 @@
 import ./formula { Formula, Rounding }
-import ./samples { Sketch, tax }
+import ./samples { Sketch, flat_tax, income_tax, tax }
 
 fn rows_of(definition: Definition) -> List<Row> { samples.table_of(definition).rows }
 
@@ -9,6 +9,34 @@ test "a row lasts until the formula has risen by twice the permitted error, or o
     Row { from: 25_003, to: 35_007, deduction: 2_001 },
     Row { from: 35_008, to: 45_000, deduction: 4_001 },
   ]
+}
+
+// Each row as its first wage, its last wage and its deduction.
+fn figures(definition: Definition) -> List<(Int, Int, Int)> {
+  rows_of(definition).map(row => (Int(row.from), Int(row.to), Int(row.deduction)))
+}
+
+test "wages that owe nothing are in a row that deducts nothing, even if that takes another row" {
+  expect figures(income_tax()) == [
+    (0, 25_002, 0),
+    (25_003, 35_007, 2_001),
+    (35_008, 45_012, 4_002),
+    (45_013, 52_508, 6_003),
+    (52_509, 57_511, 8_004),
+    (57_512, 60_000, 9_502),
+  ]
+
+  expect figures(income_tax(0, 25_002)) == [(0, 25_002, 0)]
+  expect figures(income_tax(0, 30_002)) == [(0, 25_002, 0), (25_003, 30_002, 1_500)]
+}
+
+test "a wage owes nothing if the formula rounds it to nothing" {
+  expect figures(income_tax(20_002, 30_000)) == [(20_002, 25_002, 0), (25_003, 30_000, 1_500)]
+  expect figures(income_tax(20_003, 30_000)) == [(20_003, 30_000, 1_000)]
+
+  var stepped = flat_tax(10, 500, 4_999, permitted_error: 100)
+  stepped.formula.rounding = Rounding { step: 100, mode: :down }
+  expect figures(stepped) == [(500, 1_999, 0), (2_000, 4_999, 300)]
 }
 
 test "with no error permitted, there's a row for each amount that the formula rounds to" {
@@ -47,6 +75,31 @@ fn fewest_rows(definition: Definition) -> Int {
   }
 
   fewest[owed.size]
+}
+
+// Grows each row a cent at a time, for as long as some deduction suits all of its wages.
+fn plain_rows(definition: Definition) -> List<Row> {
+  (formula, wages, error) = (definition.formula, definition.wages, definition.permitted_error)
+  var rows = List<Row>(), from: Int = wages.from
+  while from <= wages.to {
+    var row = Row { from, to: from, deduction: 0 }, owed = List<Int>()
+    for to in from..=wages.to {
+      owed.push(formula.deduction(to))
+      middle = ((owed.min() else 0) + (owed.max() else 0)) / 2
+      deduction = if owed.has(0) { 0 } else { middle }
+      if owed.any(amount => (amount - deduction).abs() > error) { break }
+      row = Row { from, to, deduction }
+    }
+
+    rows.push(row)
+    from = row.to + 1
+  }
+
+  rows
+}
+
+test "each row is as long as it can be, and deducts 0 or the middle" (sketch: Sketch) {
+  expect rows_of(sketch.definition()) == plain_rows(sketch.definition())
 }
 
 test "no wage that owes nothing is charged, by its row or by a lookup" (sketch: Sketch) {

@@ -2,7 +2,7 @@ import json
 import tasks
 import server/scenarios { anonymous, kill, start, wait }
 import /src/definition { Definition }
-import /src/samples { tax }
+import /src/samples { flat_tax, tax }
 import /src/scenes {
   manager, new_draft, new_example, release_for, specialist, with_server, with_server_in,
 }
@@ -63,6 +63,23 @@ test "a table of too many rows isn't released" {
     meg = manager("meg")
     id = new_draft(meg, Definition { ..tax(), permitted_error: 0 })
     expect release_for(meg, id, "2027-03-05").text_at("error") == "too_many_rows"
+  })
+}
+
+test "the row that deducts nothing counts toward the limit" {
+  with_server(() => {
+    meg = manager("meg")
+    fits = new_draft(meg, flat_tax(100, 0, 29_998, permitted_error: 1))
+    preview = meg.get("/drafts/{fits}/rows")
+    expect preview.int_at("rows.size") == 10_000
+    expect preview.json_at("rows.0") == `{"from":0,"to":1,"deduction":0}`
+    expect preview.json_at("rows.1") == `{"from":2,"to":4,"deduction":3}`
+    expect release_for(meg, fits, "2027-03-05").int_at("row_count") == 10_000
+
+    over = new_draft(meg, flat_tax(100, 0, 29_999, permitted_error: 1))
+    for refused in [meg.get("/drafts/{over}/rows"), release_for(meg, over, "2027-03-05")] {
+      expect refused.status() == 422 and refused.text_at("error") == "too_many_rows"
+    }
   })
 }
 

@@ -66,6 +66,20 @@ test "a wage that owes nothing loses nothing, in a lookup or on paper" {
   })
 }
 
+test "a later row may still need the warning, and a lookup still stops at the wage" {
+  with_server(() => {
+    id = publish(manager("meg"), flat_tax(100, 0, 500, permitted_error: 100), "2027-04-02")
+    expect anonymous().get("/tables/{id}").json_at("rows")
+      == `[{"from":0,"to":100,"deduction":0},{"from":101,"to":301,"deduction":201},`
+        + `{"from":302,"to":500,"deduction":401}]`
+    for path in ["/tables/{id}", "/tables/{id}/print"] {
+      expect anonymous().get(path).contains("deduct only the wage")
+    }
+
+    expect [100, 101, 250].map(wage => ask("2027-04-02", wage).int_at("deduction")) == [0, 101, 201]
+  })
+}
+
 test "a client who reads the rows as JSON is warned, as one who prints them is" {
   (from, is_needed) = each((1_999, true), (2_000, false))  // The first row deducts 2,000.
   with_server(() => {
