@@ -1,17 +1,26 @@
 // Starts the server on data from a build whose rows could charge a wage that owes nothing. The
 // replies here are that build's. It released README.md's first example for 2040-01-06, and two
 // editions of a levy. old_data/ is what it saved, so never write that again with a later build.
-import server/scenarios { anonymous, start, write_file }
+import settings
+import system { FakeDisk }
+import zone { Zone }
+import server/saved_state
+import server/scenarios { anonymous, kill, start, write_file }
+import ./access { Role }
+import ./draft { Draft }
 import ./main
-
-with scenarios
+import ./samples { date, income_tax, table_of }
+import ./scenes { release_for, session }
+import ./state { State, database }
 
 const saved_files = embed "old_data/"
 const old_table = "06649f4b978da88bb41d96d85f961b4d"
 const old_notice = "06649f4b984d1056c47f694c0fa66408"
 
 fn with_old_data(scene: fn()) {
-  scenarios.run(main.main, autostart: false, () => {
+  // Tests use fast password hashes, so the saved admin can't sign in, and this adds another.
+  new_admin = ["ADMIN_NAME=bo", "ADMIN_PASSWORD=bo password"]
+  scenarios.run(main.main, autostart: false, settings: new_admin, () => {
     for (name, contents) in saved_files { write_file("data/{name}", contents) }
     start([])
     scene()
@@ -32,7 +41,7 @@ const old_rows = `[{"from":0,"to":30002,"deduction":1000},`
   + `{"from":50007,"to":55008,"deduction":7003},`
   + `{"from":55009,"to":60000,"deduction":9002}]`
 
-test "an old table keeps its rows, its page and its lookups" {
+test "an old table keeps its rows, its page and its lookups" with scenarios {
   with_old_data(() => {
     shown = anonymous().get("/tables/{old_table}")
     expect shown.json_at("rows") == old_rows and shown.text_at("warning") == warning
@@ -54,7 +63,7 @@ test "an old table keeps its rows, its page and its lookups" {
   })
 }
 
-test "an old notice keeps its changes and its page" {
+test "an old notice keeps its changes and its page" with scenarios {
   with_old_data(() => {
     shown = anonymous().get("/corrections/{old_notice}")
     expect shown.text_at("warning") == warning
@@ -70,4 +79,56 @@ test "an old notice keeps its changes and its page" {
 
       """
   })
+}
+
+test "releasing a copy mends an old table from its payday on, with a notice" with scenarios {
+  with_old_data(() => {
+    bo = session("bo")
+    mended = bo.post("/tables/{old_table}/drafts", "").text_at("id")
+    expect release_for(bo, mended, "2040-01-13").int_at("edition") == 2
+
+    kill()
+    start([])
+    shown = anonymous().get("/tables/{mended}")
+    expect shown.int_at("rows.size") == 6
+    for at, row in table_of(income_tax()).rows {
+      expect ["from", "to", "deduction"].map(field => shown.int_at("rows.{at}.{field}"))
+        == [row.from, row.to, row.deduction]
+    }
+
+    replaced = anonymous().get("/tables/{old_table}")
+    expect replaced.json_at("rows") == old_rows
+    expect ["2040-01-12", "2040-01-13"].map(payday => deduction_on(payday, 20_000)) == [1_000, 0]
+
+    notice = anonymous().get("/corrections/{replaced.text_at("corrections.0")}")
+    expect notice.int_at("changes.size") == 10
+    expect notice.json_at("changes.0")
+      == `{"from":0,"to":25002,"old_deduction":1000,"new_deduction":0,"difference":-1000}`
+    expect notice.json_at("changes.1")
+      == `{"from":25003,"to":30002,"old_deduction":1000,"new_deduction":2001,"difference":1001}`
+  })
+}
+
+fn old_disk() -> FakeDisk {
+  var disk = FakeDisk.new()
+  for (name, contents) in saved_files { disk.files["data/{name}"] = contents }
+  disk
+}
+
+// This would be in state.tests, but only old data has a table that breaks the rule.
+test "an old table's rows can't be released again"
+    with Fs, Disk, FileInfo, FileControl = old_disk(),
+      settings.Given = settings.give(Zone.new_utc()) {
+  with saved_state.Store = database.open_in("data") {
+    released = database.state().release(old_table)
+    var before = State {}
+    before.drafts.insert("again", Draft(released.content.definition))
+
+    var after = copy before
+    var tx = saved_state.fake_tx("ada", date("2027-03-01").start_of_day(), Role.admin.rank)
+    after.releases.insert("again", released)
+    saved_state.run_rules(before, after, edit tx)
+    expect tx.broken_rule.map(broken => "{broken.text()}")
+      == "a new table takes nothing from a wage that owes nothing"
+  }
 }
