@@ -1,9 +1,9 @@
 # Payroll tables
 
 An HTTP service that publishes compact payroll lookup tables. Specialists draft a deduction formula
-and worked examples, the service divides wages into as few rows as the permitted error allows, and a
-manager releases the table for a future payday. When one table replaces another, a notice tells
-clients which wage ranges changed, and by how much.
+and worked examples, the service divides wages into as few rows as the permitted error allows
+without charging a wage that owes nothing, and a manager releases the table for a future payday. When
+one table replaces another, a notice tells clients which wage ranges changed, and by how much.
 
 ## Running it
 
@@ -65,8 +65,15 @@ multiple of `step`: `down`, `up`, `half_up` or `half_even` (the default is the o
 | | `POST /drafts/:id/release` | Turns the draft into a table with the same id |
 | The admin | `GET`, `POST /staff`; `DELETE /staff/:id` | Adds (`name`, `password`, `role`) and disables a `specialist` or `manager` |
 
-A row near a wage of 0 may deduct more than its lowest wages. The table and its notices then have a
-`warning` to deduct only the wage, which a lookup does by itself.
+A row that covers a wage that owes nothing deducts 0, which can take one more row. Another row may
+still deduct more than its lowest wages. The table and its notices then have a `warning` to deduct
+only the wage, which a lookup does by itself.
+
+**A table that an earlier build released may charge a wage that owes nothing.** It keeps its rows,
+pages, lookups and notices. To mend it, copy it (`POST /tables/:id/drafts`) and release the copy
+unchanged, which gives the new rows and an ordinary notice. Do that for each such table that's in
+force or still to come. One that already has 10,000 rows may need more error or fewer wages. Once a
+table has the new rows, an earlier build won't start on the data, so take a backup first.
 
 Lists of tables, notices and drafts take `limit`, and `from`, which is the previous page's `next`.
 Send an `Idempotency-Key` header to make a write safe to retry.
@@ -74,12 +81,16 @@ Send an `Idempotency-Key` header to make a write safe to retry.
 ## What's proved
 **Rows**
 - Every whole-cent wage in a table's range is in exactly one row, whose deduction is within the
-  permitted error of the formula's. No table with fewer rows could do that.
+  permitted error of the formula's.
+- The rows that are built for a preview or a release take nothing from a wage that owes nothing.
+- No table with fewer rows could do both. That the other rows deduct the middle of what their wages
+  owe is only tested.
 - The changes between two tables list each wage whose row's deduction differs, once, with the right
   amounts, and no other wage.
 
 **Releases,** for every route that writes
 - A released table has its draft's formula and examples, and every approved one agrees to the cent.
+- A new table takes nothing from a wage that owes nothing.
 - A table is released for a payday after the bureau's today. Tables and notices never change afterward.
   Working out today's date in the bureau's time zone is only tested.
 - Only a manager or the admin releases a table, or adds, edits or removes an approval. A draft that a
@@ -94,8 +105,9 @@ Send an `Idempotency-Key` header to make a write safe to retry.
   then, and of several, the latest edition. A table is in force from its own payday until that of the
   one that's found to replace it, which is then in force.
 - A lookup uses the table in force, and gives an amount within the error, and never more than the
-  wage or the deduction cap. A well-formed one is only refused if there's no such table, or the wage
-  is outside it.
+  wage or the deduction cap. It gives 0 for a wage that owes nothing, unless the table is an older one
+  that charges such wages. A well-formed one is only refused if there's no such table, or the wage is
+  outside it.
 - A table's reply has its rows, and a notice's has the changes between its two tables. Each has a
   `warning` just when a row of the (new) table could take more than the wage, and names the table
   that replaces that one.
@@ -119,4 +131,5 @@ editions are numbered, and there are at most 10,000 drafts.
 
 **Also only tested:** that each route accepts those who may use it and refuses others, the JSON, and
 behavior under races, crashes and disk faults. Generated runs of releases are compared with a plain
-calendar, generated pages are read back, and the server is run with and without a secret example.
+calendar, generated pages are read back, and the server is run with and without a secret example, and
+on tables that an earlier build saved.
