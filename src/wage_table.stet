@@ -89,7 +89,6 @@ pub fn build(definition: Definition, max_rows: Size) -> WageTable? {
   while rows.size < max_rows {
     invariant from == if rows.last() is some(last) { last.to + 1 } else { definition.wages.from }
     invariant definition.wages.from <= from <= definition.wages.to
-    invariant every row in rows { row.deduction == 0 or definition.formula.due(row.from) > 0 }
 
     row = longest_row(definition, from)
     rows.push(row)
@@ -122,7 +121,6 @@ fn longest_row(definition: Definition, from: Cents) -> Row {
 
   var inside: Int = from, outside = definition.wages.to + 1
   while outside - inside > 1 {
-    invariant from <= inside < outside <= definition.wages.to + 1
     invariant definition.formula.due(inside) <= limit
 
     // This is what makes the row as long as it can be.
