@@ -5,15 +5,18 @@ None.
 
 ## Rules that must always hold
 1. Every whole-cent wage in a table's range is in exactly one row.
-2. A row's deduction is within the permitted error of the formula, for every wage that it covers.
-3. In a preview or a new release, a row that covers a wage that owes nothing deducts 0. What counts is
-   the formula's final, rounded result. A table that's already released keeps its rows, even if they
-   charge such a wage.
-4. No table with fewer rows would keep those three rules.
-5. No table is released while an approved worked example disagrees with its formula.
+2. In every column, a row's deduction is within the permitted error of the formula with that many
+   dependants, for every wage that it covers.
+3. In a preview or a new release, a row deducts 0 in each column in which one of its wages owes
+   nothing. What counts is the formula's final, rounded result. A table that's already released keeps
+   its rows, even if they charge such a wage.
+4. No table with fewer rows would keep those three rules in all its columns.
+5. No table is released while an approved worked example disagrees with its formula, given the
+   example's number of dependants.
 6. Only a manager releases a table, and only for a future payday. After that, it never changes.
-7. A correction lists every wage whose deduction changed, with the right amount, and no other wage.
-8. Nobody is told to deduct more than the wage, or more than the formula's cap.
+7. A correction lists every wage and number of dependants whose deduction changed, with the right
+   amounts, and no other.
+8. In any column, nobody is told to deduct more than the wage, or more than the formula's cap.
 9. Only a manager approves an example, removes an approved one, or deletes a draft that has one.
 10. On a payday, the table in force is the one with the latest payday up to then, and of several, the
     latest edition.
@@ -22,13 +25,18 @@ None.
 12. A printed page gives just its table's rows, or its notice's changes, and says from when another
     table replaces those figures.
 13. Drafts and examples are for staff alone, even once their table is released.
+14. At any wage in a table, one more dependant never means a larger deduction, on paper or in a lookup.
 
 ## Other rules
 - A formula's amounts are for one pay period, and aren't scaled from a year. Each period has its own table.
 - A rate is from 0 to 100 percent, and thresholds rise. Pay under the first threshold isn't charged.
-- Rows are made from the lowest wage up, each as long as it can be. One that deducts 0 by rule 3 runs
-  to the last wage that owes no more than the permitted error. Each other row deducts the middle of
-  what its wages owe, rounded down.
+- The allowance for dependants is added to the others once for each dependant, even past `up_to`, which
+  only says how many columns there are. Without the option, a dependant adds nothing, and the table has
+  just the column for 0. A null option counts as none, as a null cap does.
+- Rows are shared by the columns, and made from the lowest wage up, each as long as every column allows.
+  A column that deducts 0 by rule 3 allows up to the last wage that owes no more than the permitted
+  error. Each other column deducts the middle of what the row's wages owe in it, rounded down.
+- A lookup outside both the table's wages and its columns is refused for its wage.
 - A row's deduction is any whole number of cents, whatever the formula's rounding. Its error is
   measured from the formula's rounded result.
 - A name has only a-z, 0-9 and hyphens. Tables with the same name and period are numbered as editions.
@@ -40,11 +48,14 @@ None.
 - Nothing is backdated or withdrawn. A mistake is mended by releasing another table, for a future payday.
 - A manager's reason is public, and goes only on the notice against the table that was in force on
   the release's payday. The service words the reasons of the others.
-- A notice compares the rows as they're printed, and includes wages that only one of its tables covers.
+- A notice compares the rows as they're printed, column by column, and includes wages and columns that
+  only one of its tables has. Changes are in order of dependants, and then of wage. Neighboring wages
+  with the same old and new deduction in a column are one change, even across rows.
 - A release names the draft's revision, and is refused if the definition has been saved again since.
   Between specialists, the last save wins.
-- An example that isn't approved never blocks a release. An approved one counts even if its wage is
-  outside the table's range, and stays approved when the formula is revised or the table is copied.
+- An example that isn't approved never blocks a release. An approved one counts even if the table has
+  no row for its wage or no column for its dependants, and stays approved when the formula is revised
+  or the table is copied.
 - A manager may release a draft that has no approved examples. An approved example binds only its own
   draft and the copies of its table, and not a new draft with the same name and period.
 - Staff are trusted, so nobody has a quota of drafts. Any of them may delete a draft that has no
@@ -52,6 +63,7 @@ None.
 - A manager can do all that a specialist can, and the admin all that a manager can.
 - Released tables, their formulas and notices are public. Who released a table isn't.
 - A table keeps its draft's id, which shows when that draft was started.
-- The limits are 10,000 rows in a table, 50 rates, 50 allowances, 200 examples in a draft, 10,000
-  drafts, and 100,000,000,000 cents in an amount. The row that deducts 0 counts too. A draft that needs
-  more rows can be saved, but not previewed or released.
+- The limits are 10,000 rows in a table, however many columns it has, 50 rates, 50 allowances, 200
+  examples in a draft, 10,000 drafts, and 100,000,000,000 cents in an amount. The row that deducts 0
+  counts too. A draft that needs more rows can be saved, but not previewed or released.
+- Columns go up to at most 10 dependants, and an example or a lookup may have up to 99.
