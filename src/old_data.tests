@@ -17,11 +17,13 @@ const saved_files = embed "old_data/"
 const old_table = "06649f4b978da88bb41d96d85f961b4d"
 const old_notice = "06649f4b984d1056c47f694c0fa66408"
 
-fn with_old_data(scene: fn()) {
+fn with_old_data(scene: fn()) { with_files(saved_files, scene) }
+
+fn with_files(files: [(Str, [u8])], scene: fn()) {
   // Tests use fast password hashes, so the saved admin can't sign in, and this adds another.
   new_admin = ["ADMIN_NAME=bo", "ADMIN_PASSWORD=bo password"]
   scenarios.run(main.main, autostart: false, settings: new_admin, () => {
-    for (name, contents) in saved_files { write_file("data/{name}", contents) }
+    for (name, contents) in files { write_file("data/{name}", contents) }
     start([])
     scene()
   })
@@ -131,4 +133,41 @@ test "an old table's rows can't be released again"
     expect tx.broken_rule.map(broken => "{broken.text()}")
       == "a new table takes nothing from a wage that owes nothing"
   }
+}
+
+// The last build that knew nothing of dependants saved this, and the replies are that build's. It
+// has a levy with an approved example, and a draft that's a copy of it. Never write it again
+// either.
+const files_before_dependants = embed "data_before_dependants/"
+const levy_table = "0664a023bd8d90236a87201ee702d3a6"
+const levy_draft = "0664a023bedd80846238c3b1ef1740b0"
+
+const levy_formula =
+  `{"allowances":[],"rates":[{"above":0,"percent":10.0000}],"rounding":{"step":1,"mode":"down"}}`
+
+const levy_rows = `[{"from":0,"to":1009,"deduction":0},{"from":1010,"to":3019,"deduction":201},`
+  + `{"from":3020,"to":4999,"deduction":400}]`
+
+const levy_examples =
+  `[{"id":"0664a023bde380b7123f0acfc3552e5b","wage":4500,"deduction":450,"note":"by hand",`
+    + `"approved_by":"m0664a023a60a08f5b3b801a21761177c","formula_gives":450,"agrees":true}]`
+
+test "a table, a draft and their examples from before dependants read the same" with scenarios {
+  with_files(files_before_dependants, () => {
+    shown = anonymous().get("/tables/{levy_table}")
+    expect shown.json_at("formula") == levy_formula and shown.json_at("rows") == levy_rows
+
+    answer = anonymous().get("/lookup?name=levy&period=weekly&payday=2040-01-06&wage=4500")
+    expect answer.json_at("row") == `{"from":3020,"to":4999,"deduction":400}`
+    expect answer.int_at("deduction") == 400
+
+    bo = session("bo")
+    for draft in [bo.get("/drafts/{levy_draft}"), bo.post("/tables/{levy_table}/drafts", "")] {
+      expect draft.json_at("definition.formula") == levy_formula
+      expect draft.json_at("examples") == levy_examples
+    }
+
+    expect bo.get("/drafts/{levy_draft}/rows").json_at("rows") == levy_rows
+    expect release_for(bo, levy_draft, "2040-01-13").int_at("edition") == 2
+  })
 }

@@ -1,0 +1,1 @@
+cя!ёU^їё^жньхTЂ{nx2hЮIЂМEк=-дКЃэeu
