@@ -6,6 +6,15 @@ pub type Label = Text where 1 <= it.size <= 200
 // An amount of each wage that nothing is deducted from.
 pub data Allowance { name: Label, amount: Cents }
 
+// How many dependants an employee has.
+pub type Dependants = Int where 0 <= it <= 99
+
+pub type LastColumn = Dependants where 1 <= it <= 10
+
+// The allowance is added to the others once for each dependant. `up_to` doesn't limit that, and
+// only says which columns a table has.
+pub data DependantAllowance { allowance: Cents, up_to: LastColumn }
+
 pub type Percent = Decimal(4) where 0 <= it <= 100
 
 // A marginal rate. It applies to the chargeable pay between its `above` and the next rate's.
@@ -26,6 +35,7 @@ pub type Rates = List<Rate>
 pub data Formula {
   wage_cap: Cents? = none,  // Pay above this is ignored.
   allowances: Allowances = [],
+  dependants: DependantAllowance? = none,
   rates: Rates,
   rounding: Rounding = Rounding {},
   deduction_cap: Cents? = none,
@@ -36,14 +46,16 @@ const millionths = 1_000_000
 
 // The formula's own deduction, which a table's rows approximate. The steps come in the order of the
 // Formula's fields, and nothing is rounded before its `rounding`.
-pub fn Formula.deduction(self, wage: Cents) -> Cents {
+pub fn Formula.deduction(self, wage: Cents, dependants: Dependants) -> Cents {
   claim never panics
-  claim result == @due(wage)
+  claim result == @due(wage, dependants)
   claim result <= wage
   claim if @deduction_cap is some(cap) { result <= cap }
 
   capped_wage = min(wage, @wage_cap else wage)
-  chargeable = max(capped_wage - @allowances.sum(allowance => allowance.amount), 0)
+  for_dependants = (@dependants?.allowance else 0) * dependants
+  allowed = @allowances.sum(allowance => allowance.amount) + for_dependants
+  chargeable = max(capped_wage - allowed, 0)
   rounded = @rounding.apply(apply_rates(@rates, chargeable))
 
   // Rounding up could otherwise take more than a small wage.
@@ -87,11 +99,15 @@ fn Rounding.apply(self, amount: Int) -> Int {
 }
 
 // What a formula means, in exact arithmetic. The claims about tables are in terms of this.
-pub spec fn Formula.due(self, wage: Int) -> Int {
-  counted = if @wage_cap is some(cap) and wage > cap { cap } else { wage }
-  chargeable = max(counted - @allowances.sum(allowance => allowance.amount), 0)
-  owed = min(@rounding.steps(charge(@rates, chargeable)) * @rounding.step, wage)
+pub spec fn Formula.due(self, wage: Int, dependants: Int) -> Int {
+  owed = min(@rounding.steps(charge(@rates, @chargeable(wage, dependants))) * @rounding.step, wage)
   if @deduction_cap is some(cap) and owed > cap { cap } else { owed }
+}
+
+spec fn Formula.chargeable(self, wage: Int, dependants: Int) -> Int {
+  counted = if @wage_cap is some(cap) and wage > cap { cap } else { wage }
+  left = counted - @allowances.sum(allowance => allowance.amount)
+  max(if @dependants is some(option) { left - dependants * option.allowance } else { left }, 0)
 }
 
 // The top rate applies to the pay above its threshold, and the lower rates to the rest.
@@ -116,15 +132,29 @@ spec fn Rounding.steps(self, amount: Int) -> Int {
 }
 
 // This is why a row only has to be checked at its two ends.
-pub proof fn higher_wage_never_owes_less(formula: Formula, lower: Int, higher: Int) {
+pub proof fn higher_wage_never_owes_less(
+  formula: Formula,
+  lower: Int,
+  higher: Int,
+  dependants: Int,
+) {
   require lower <= higher
-  claim formula.due(lower) <= formula.due(higher)
+  claim formula.due(lower, dependants) <= formula.due(higher, dependants)
 
-  spec allowed = formula.allowances.sum(allowance => allowance.amount)
-  spec less = max(min(lower, formula.wage_cap else lower) - allowed, 0)
-  spec more = max(min(higher, formula.wage_cap else higher) - allowed, 0)
+  spec less = formula.chargeable(lower, dependants)
+  spec more = formula.chargeable(higher, dependants)
   charge_never_falls(formula.rates, less, more)
   rounding_keeps_order(formula.rounding, charge(formula.rates, less), charge(formula.rates, more))
+}
+
+pub proof fn more_dependants_never_owe_more(formula: Formula, wage: Int, fewer: Int, more: Int) {
+  require fewer <= more
+  claim formula.due(wage, more) <= formula.due(wage, fewer)
+
+  spec low = formula.chargeable(wage, more)
+  spec high = formula.chargeable(wage, fewer)
+  charge_never_falls(formula.rates, low, high)
+  rounding_keeps_order(formula.rounding, charge(formula.rates, low), charge(formula.rates, high))
 }
 
 proof fn charge_never_falls(rates: [Rate], less: Int, more: Int) {

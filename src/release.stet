@@ -18,7 +18,7 @@ pub type Release {
   claim @released_on < @payday
   claim every _, worked in @examples {
     worked.approved_by is none
-      or worked.deduction == @content.definition.formula.deduction(worked.wage)
+      or worked.deduction == @content.definition.formula.deduction(worked.wage, worked.dependants)
   }
 
 pub Release is store.Row, Equal
@@ -49,7 +49,7 @@ pub fn from_draft(draft: Draft, order: Order, edition: Int, today: Date, manager
   claim if fails Refusal.example_disagrees {
     any _, worked in draft.examples {
       worked.approved_by is not none
-        and worked.deduction != draft.definition.formula.due(worked.wage)
+        and worked.deduction != draft.definition.formula.due(worked.wage, worked.dependants)
     }
   }
 

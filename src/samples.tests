@@ -1,7 +1,9 @@
 // Values that several modules' tests use.
 import time
 import ./definition { Definition }
-import ./formula { Allowance, Formula, Percent, Rate, Rounding, RoundingMode }
+import ./formula {
+  Allowance, DependantAllowance, Formula, LastColumn, Percent, Rate, Rounding, RoundingMode,
+}
 import ./money { Cents, WageRange }
 import ./wage_table { WageTable }
 
@@ -40,6 +42,14 @@ pub fn income_tax(from: Cents = 0, to: Cents = 60_000) -> Definition {
     permitted_error: 1_000,
   }
 }
+
+pub fn with_dependants(definition: Definition, allowance: Cents, up_to: LastColumn) -> Definition {
+  dependants = DependantAllowance { allowance, up_to }
+  Definition { ..definition, formula: Formula { ..definition.formula, dependants } }
+}
+
+// README.md's table with columns.
+pub fn family_tax() -> Definition { with_dependants(income_tax(), 7_000, up_to: 2) }
 
 pub type Small = Int where 0 <= it <= 120
 pub type Tiny = Int where 0 <= it <= 6

@@ -78,6 +78,7 @@ test "a specialist can't edit an approved example, or put another name to it" {
   original = draft.examples["example"]
   draft.examples["example"] = each(
     Example { ..original, wage: 50_001 },
+    Example { ..original, dependants: 1 },
     Example { ..original, deduction: 6_001 },
     Example { ..original, note: "edited" },
     Example { ..original, approved_by: "mo" },

@@ -37,29 +37,29 @@ pub spec fn spans(rows: [Row], wages: WageRange) -> Bool {
 
 // The deduction is also no more than the last wage owes, which keeps it under any cap.
 spec fn ends_are_accurate(definition: Definition, row: Row) -> Bool {
-  row.deduction - definition.formula.deduction(row.from) <= definition.permitted_error
-    and 0 <= definition.formula.deduction(row.to) - row.deduction <= definition.permitted_error
+  row.deduction - definition.formula.deduction(row.from, 0) <= definition.permitted_error
+    and 0 <= definition.formula.deduction(row.to, 0) - row.deduction <= definition.permitted_error
 }
 
 // No single deduction would suit both the row's first wage and the wage after its last. Only 0
 // suits a wage that owes nothing, though a table that an earlier build released may charge one.
 spec fn is_longest(definition: Definition, row: Row) -> Bool {
   if row.to >= definition.wages.to { return true }
-  lowest = definition.formula.deduction(row.from)
-  rise = definition.formula.deduction(row.to + 1) - lowest
+  lowest = definition.formula.deduction(row.from, 0)
+  rise = definition.formula.deduction(row.to + 1, 0) - lowest
   rise > 2 * definition.permitted_error
     or (lowest == 0 and row.deduction == 0 and rise > definition.permitted_error)
 }
 
 pub spec fn is_accurate(definition: Definition, wage: Int, deduction: Int) -> Bool {
-  (deduction - definition.formula.due(wage)).abs() <= definition.permitted_error
+  (deduction - definition.formula.due(wage, 0)).abs() <= definition.permitted_error
 }
 
 // Whether the rows take nothing from any wage that owes nothing.
 pub spec fn spares_exempt(definition: Definition, rows: [Row]) -> Bool {
   every row in rows {
     every wage in row.from..=row.to {
-      if definition.formula.due(wage) == 0 { row.deduction == 0 }
+      if definition.formula.due(wage, 0) == 0 { row.deduction == 0 }
     }
   }
 }
@@ -113,25 +113,29 @@ fn longest_row(definition: Definition, from: Cents) -> Row {
   require from <= definition.wages.to
   claim result.from == from and from <= result.to <= definition.wages.to
   claim ends_are_accurate(definition, result) and is_longest(definition, result)
-  claim if definition.formula.due(from) == 0 { result.deduction == 0 }
+  claim if definition.formula.due(from, 0) == 0 { result.deduction == 0 }
 
-  lowest = definition.formula.deduction(from)
+  lowest = definition.formula.deduction(from, 0)
   is_exempt = lowest == 0
   limit = lowest + definition.permitted_error * if is_exempt { 1 } else { 2 }
 
   var inside: Int = from, outside = definition.wages.to + 1
   while outside - inside > 1 {
-    invariant definition.formula.due(inside) <= limit
+    invariant definition.formula.due(inside, 0) <= limit
 
     // This is what makes the row as long as it can be.
-    invariant outside > definition.wages.to or definition.formula.due(outside) > limit
+    invariant outside > definition.wages.to or definition.formula.due(outside, 0) > limit
 
     middle = (inside + outside) / 2
-    if definition.formula.deduction(middle) <= limit { inside = middle } else { outside = middle }
+    if definition.formula.deduction(middle, 0) <= limit {
+      inside = middle
+    } else {
+      outside = middle
+    }
   }
 
-  proof formula.higher_wage_never_owes_less(definition.formula, from, inside)
-  deduction = if is_exempt { 0 } else { (lowest + definition.formula.deduction(inside)) / 2 }
+  proof formula.higher_wage_never_owes_less(definition.formula, from, inside, 0)
+  deduction = if is_exempt { 0 } else { (lowest + definition.formula.deduction(inside, 0)) / 2 }
   Row { from, to: inside, deduction }
 }
 
@@ -140,7 +144,7 @@ pub fn WageTable.spares_exempt_wages(self) -> Bool {
   claim result == spares_exempt(@definition, @rows)
 
   proof first_wage_owes_least(@definition, @rows)
-  @rows.all(row => row.deduction == 0 or @definition.formula.deduction(row.from) > 0)
+  @rows.all(row => row.deduction == 0 or @definition.formula.deduction(row.from, 0) > 0)
 }
 
 // Returns none if the wage is outside the table's range.
@@ -173,7 +177,7 @@ pub fn WageTable.look_up(self, wage: Cents) -> Lookup? {
   }
 
   claim if result is some(found) and spares_exempt(@definition, @rows) {
-    if @definition.formula.due(wage) == 0 { found.deduction == 0 }
+    if @definition.formula.due(wage, 0) == 0 { found.deduction == 0 }
   }
 
   row = try @row_for(wage)
@@ -192,8 +196,8 @@ pub proof fn each_wage_is_within_the_error(built: WageTable, row: Row, wage: Cen
   require built.rows.has(row), row.from <= wage <= row.to
   claim is_accurate(built.definition, wage, row.deduction)
 
-  formula.higher_wage_never_owes_less(built.definition.formula, row.from, wage)
-  formula.higher_wage_never_owes_less(built.definition.formula, wage, row.to)
+  formula.higher_wage_never_owes_less(built.definition.formula, row.from, wage, 0)
+  formula.higher_wage_never_owes_less(built.definition.formula, wage, row.to, 0)
 }
 
 pub proof fn no_table_has_fewer_rows(built: WageTable, other: [Row]) {

@@ -62,7 +62,7 @@ test "a table may have just as many rows as the limit" {
 fn fewest_rows(definition: Definition) -> Int {
   var owed = List<Int>(), fewest: List<Int> = [0]
   for wage in definition.wages.from..=definition.wages.to {
-    owed.push(definition.formula.deduction(wage))
+    owed.push(definition.formula.deduction(wage, 0))
     var best = owed.size, low = money.max_cents, high = 0
     for start in reverse 0..owed.size {
       low = min(low, owed[start])
@@ -84,7 +84,7 @@ fn plain_rows(definition: Definition) -> List<Row> {
   while from <= wages.to {
     var row = Row { from, to: from, deduction: 0 }, owed = List<Int>()
     for to in from..=wages.to {
-      owed.push(formula.deduction(to))
+      owed.push(formula.deduction(to, 0))
       middle = ((owed.min() else 0) + (owed.max() else 0)) / 2
       deduction = if owed.has(0) { 0 } else { middle }
       if owed.any(amount => (amount - deduction).abs() > error) { break }
@@ -106,7 +106,7 @@ test "no wage that owes nothing is charged, by its row or by a lookup" (sketch: 
   definition = sketch.definition()
   built = samples.table_of(definition)
   for wage in definition.wages.from..=definition.wages.to {
-    if definition.formula.deduction(wage) == 0 {
+    if definition.formula.deduction(wage, 0) == 0 {
       expect built.row_for(wage)?.deduction == 0 and built.look_up(wage)?.deduction == 0
     }
   }
@@ -119,7 +119,7 @@ test "a small table is right at every wage, and no other division is shorter" (s
   for wage in definition.wages.from..=definition.wages.to {
     covering = rows.filter(row => row.from <= wage <= row.to)
     expect covering.size == 1
-    expect (covering[0].deduction - definition.formula.deduction(wage)).abs()
+    expect (covering[0].deduction - definition.formula.deduction(wage, 0)).abs()
       <= definition.permitted_error
   }
 }

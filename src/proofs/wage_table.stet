@@ -19,10 +19,10 @@ proof fn stays_ahead(definition: Definition, rows: [Row], other: [Row], at: Int)
 proof fn first_wage_owes_least(definition: Definition, rows: [Row]) {
   claim every row in rows {
     every wage in row.from..=row.to {
-      definition.formula.due(row.from) <= definition.formula.due(wage)
+      definition.formula.due(row.from, 0) <= definition.formula.due(wage, 0)
     }
   } by {
-    formula.higher_wage_never_owes_less(definition.formula, row.from, wage)
+    formula.higher_wage_never_owes_less(definition.formula, row.from, wage, 0)
   }
 }
 

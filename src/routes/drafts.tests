@@ -1,5 +1,5 @@
 import server/scenarios
-import /src/samples { tax }
+import /src/samples { family_tax, tax }
 import /src/scenes { new_draft, specialist, with_server }
 
 test "a draft is saved as it was written" with scenarios {
@@ -30,6 +30,34 @@ test "a definition that makes no sense is refused" with scenarios {
     ] {
       expect sam.post("/drafts", json.encode(tax()).replace(good, bad)).status() == 400
     }
+  })
+}
+
+test "a draft keeps its allowance for dependants, and a bad one is refused" with scenarios {
+  with_server(() => {
+    (sam, body) = (specialist("sam"), json.encode(family_tax()))
+    option = `{"allowance":7000,"up_to":2}`
+    for good in [option, `{"allowance":0,"up_to":1}`, `{"allowance":100000000000,"up_to":10}`] {
+      created = sam.post("/drafts", body.replace(option, good))
+      expect created.json_at("definition.formula.dependants") == good
+    }
+
+    id = new_draft(sam, tax())
+    for bad in [
+      `{"allowance":7000,"up_to":0}`,
+      `{"allowance":7000,"up_to":11}`,
+      `{"allowance":-1,"up_to":2}`,
+      `{"allowance":100000000001,"up_to":2}`,
+      `{"allowance":7000}`,
+      `{"up_to":2}`,
+      `2`,
+    ] {
+      expect sam.post("/drafts", body.replace(option, bad)).status() == 400
+      expect sam.put("/drafts/{id}", body.replace(option, bad)).status() == 400
+    }
+
+    expect sam.post("/drafts", body.replace(option, "null")).json_at("definition")
+      == json.encode(samples.income_tax())
   })
 }
 

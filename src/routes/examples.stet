@@ -6,7 +6,7 @@ import server/http { Created, Reply, Request, Response, SignedIn }
 import server/verbs { Verbs }
 import /src/access { Manager }
 import /src/example { Example, Examples, Note }
-import /src/formula { Formula }
+import /src/formula { Dependants, Formula }
 import /src/money { Cents }
 import /src/state { database }
 
@@ -22,6 +22,7 @@ pub fn add_routes(edit router: http.Router<Text>) {
 pub data ExampleView {
   id: Text,
   wage: Cents,
+  dependants: Dependants??,  // left out if there are none
   deduction: Cents,
   note: Text,
   approved_by: Text?,
@@ -32,16 +33,29 @@ pub data ExampleView {
 pub ExampleView is Json { writes_null = true }
 
 fn view(id: Str, example: Example, formula: Formula) -> ExampleView {
-  Example { wage, deduction, note, approved_by } = example
-  (formula_gives, agrees) = (formula.deduction(wage), example.agrees_with(formula))
-  ExampleView { id, wage, deduction, note, approved_by, formula_gives, agrees }
+  Example { wage, dependants, deduction, note, approved_by } = example
+  ExampleView {
+    id,
+    wage,
+    dependants: if dependants > 0 { some(some(dependants)) } else { none },
+    deduction,
+    note,
+    approved_by,
+    formula_gives: formula.deduction(wage, dependants),
+    agrees: example.agrees_with(formula),
+  }
 }
 
 pub fn views(examples: Examples, formula: Formula) -> List<ExampleView> {
   examples.map((id, example) => view(id, example, formula))
 }
 
-data NewExample is Json { wage: Cents, deduction: Cents, note: Note = "" }
+data NewExample is Json {
+  wage: Cents,
+  dependants: Dependants = 0,
+  deduction: Cents,
+  note: Note = "",
+}
 
 fn add(caller: SignedIn<Text>, request: Request, id: Str, new: NewExample) -> Response {
   database.write(request, caller, (state, tx) => {
@@ -54,7 +68,8 @@ fn add(caller: SignedIn<Text>, request: Request, id: Str, new: NewExample) -> Re
     example_id = tx.new_id()
     if draft.examples.has(example_id) { panic("a new id is never in use") }
 
-    example = Example { wage: new.wage, deduction: new.deduction, note: new.note }
+    NewExample { wage, dependants, deduction, note } = new
+    example = Example { wage, dependants, deduction, note }
     draft.examples[example_id] = example
     state.drafts.put(id, draft)
     Created(view(example_id, example, draft.definition.formula)).respond()

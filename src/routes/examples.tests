@@ -1,8 +1,8 @@
 import tasks
 import server/scenarios
-import /src/samples { tax }
+import /src/samples { family_tax, income_tax, tax }
 import /src/scenes {
-  admin, hire, manager, new_draft, new_example, session, specialist, with_server,
+  admin, hire, manager, new_draft, new_example, release_for, session, specialist, with_server,
 }
 
 with scenarios
@@ -19,6 +19,51 @@ test "examples are checked to the cent, against the formula as it is now" {
     revised = sam.put("/drafts/{id}", json.encode(tax(21)))
     expect revised.json_at("examples.0.agrees") == "false"
     expect revised.int_at("examples.0.formula_gives") == 6_300
+  })
+}
+
+test "an example is checked with its dependants, even if the table has no column for them" {
+  with_server(() => {
+    meg = manager("meg")
+    id = new_draft(meg, family_tax())
+    for body in [
+      `{"wage":45000,"deduction":5000}`,
+      `{"wage":45000,"dependants":1,"deduction":3600}`,
+      `{"wage":45000,"dependants":3,"deduction":800}`,
+    ] {
+      added = meg.post("/drafts/{id}/examples", body)
+      expect added.json_at("agrees") == "true"
+      expect meg.post("/drafts/{id}/examples/{added.text_at("id")}/approve", "").status() == 200
+    }
+
+    expect release_for(meg, id, "2027-04-02").status() == 201
+    copy_id = meg.post("/tables/{id}/drafts", "").text_at("id")
+    plain = meg.put("/drafts/{copy_id}", json.encode(income_tax()))
+    expect [0, 1, 2].map(at => plain.json_at("examples.{at}.agrees")) == ["true", "false", "false"]
+
+    // Each of the two blocks the release, until it's removed.
+    for (at, dependants) in [(1, 1), (2, 3)] {
+      expect plain.int_at("examples.{at}.dependants") == dependants
+      expect plain.int_at("examples.{at}.formula_gives") == 5_000
+      expect release_for(meg, copy_id, "2027-04-09", 2).text_at("error") == "example_disagrees"
+      _ = meg.delete("/drafts/{copy_id}/examples/{plain.text_at("examples.{at}.id")}")
+    }
+
+    expect release_for(meg, copy_id, "2027-04-09", 2).status() == 201
+  })
+}
+
+test "an example has from 0 to 99 dependants, and shows the number unless it's 0" {
+  with_server(() => {
+    sam = specialist("sam")
+    path = "/drafts/{new_draft(sam, family_tax())}/examples"
+    body = `{"wage":45000,"deduction":0,"dependants":NUMBER}`
+    unshown = sam.post(path, body.replace("NUMBER", "0"))
+    expect unshown.status() == 201 and not unshown.contains("dependants")
+    expect sam.post(path, body.replace("NUMBER", "99")).int_at("dependants") == 99
+    for bad in ["-1", "100", "1.5", `"1"`, "null"] {
+      expect sam.post(path, body.replace("NUMBER", bad)).status() == 400
+    }
   })
 }
 
