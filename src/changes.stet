@@ -14,7 +14,9 @@ pub data Change {
 
 pub Change is Json { writes_null = true }
 
-pub spec fn listed(content: WageTable, wage: Cents) -> Cents? { content.row_for(wage)?.deduction }
+pub spec fn listed(content: WageTable, wage: Cents) -> Cents? {
+  (try content.row_for(wage)).deductions[0]
+}
 
 // Whether all that a change says is true, of every wage in its range.
 pub spec fn is_true(change: Change, before: WageTable, after: WageTable) -> Bool {
@@ -75,7 +77,10 @@ fn stretch_from(content: WageTable, from: Cents) -> Stretch {
     if from <= wage <= result.to { listed(content, wage) == result.deduction }
   }
 
-  if content.row_for(from) is some(row) { return Stretch { to: row.to, deduction: row.deduction } }
+  if content.row_for(from) is some(row) {
+    return Stretch { to: row.to, deduction: row.deductions[0] }
+  }
+
   lowest = content.definition.wages.from
   Stretch { to: if from < lowest { lowest - 1 } else { max_cents }, deduction: none }
 }

@@ -36,7 +36,7 @@ expect between(table_of(tax()), table_of(tax())).is_empty()
 fn written_out(content: WageTable) -> Map<Int, Int> {
   var deductions = Map<Int, Int>()
   for row in content.rows {
-    for wage in row.from..=row.to { deductions[wage] = row.deduction }
+    for wage in row.from..=row.to { deductions[wage] = row.deductions[0] }
   }
 
   deductions

@@ -41,6 +41,9 @@ pub data Formula {
   deduction_cap: Cents? = none,
 }
 
+// A table has a column for each number of dependants from 0 to this.
+pub fn Formula.last_column(self) -> Dependants { @dependants?.up_to else 0 }
+
 // A Percent's units are millionths, so the rates give an exact amount in millionths of a cent.
 const millionths = 1_000_000
 

@@ -95,7 +95,7 @@ test "releasing a copy mends an old table from its payday on, with a notice" wit
     expect shown.int_at("rows.size") == 6
     for at, row in table_of(income_tax()).rows {
       expect ["from", "to", "deduction"].map(field => shown.int_at("rows.{at}.{field}"))
-        == [row.from, row.to, row.deduction]
+        == [row.from, row.to, row.deductions[0]]
     }
 
     replaced = anonymous().get("/tables/{old_table}")

@@ -35,7 +35,7 @@ fn read_columns(page: Str, headings: [Str]) -> List<List<Text>> {
 
 fn read_rows(page: Str) -> List<Row> {
   read_columns(page, ["Wage from", "Wage to", "Deduction"]).map(cells => {
-    Row { from: read_cents(cells[0]), to: read_cents(cells[1]), deduction: read_cents(cells[2]) }
+    Row { from: read_cents(cells[0]), to: read_cents(cells[1]), deductions: [read_cents(cells[2])] }
   })
 }
 
@@ -64,13 +64,13 @@ fn warns(page: Str) -> Bool {
 }
 
 fn listed(rows: [Row], wage: Int) -> Int? {
-  rows.first_where(row => row.from <= wage <= row.to)?.deduction
+  (try rows.first_where(row => row.from <= wage <= row.to)).deductions[0]
 }
 
 fn check_table_page(page: Str, definition: Definition) {
   (content, rows) = (table_of(definition), read_rows(page))
   expect rows == content.rows
-  expect warns(page) == rows.any(row => row.deduction > row.from)
+  expect warns(page) == rows.any(row => row.deductions[0] > row.from)
 
   error = page.cut_text("Each deduction is within ").1 else panic("the error isn't given")
   expect read_cents(error.cut(' ').0) == definition.permitted_error
@@ -78,7 +78,7 @@ fn check_table_page(page: Str, definition: Definition) {
   // Someone who does just as the page says takes what a lookup gives, and never more than the wage.
   for row in rows {
     for wage in [row.from, (row.from + row.to) / 2, row.to] {
-      taken = if warns(page) { min(row.deduction, wage) } else { row.deduction }
+      taken = if warns(page) { min(row.deductions[0], wage) } else { row.deductions[0] }
       expect taken <= wage and taken == content.look_up(wage)?.deduction
     }
   }
@@ -118,7 +118,11 @@ fn check_pages(first: Definition, second: Definition) {
 }
 
 test "small tables and their notice read back" (first: Sketch, second: Sketch) {
-  check_pages(first.definition(), second.definition())
+  // Pages don't show columns yet.
+  check_pages(
+    Sketch { ..first, dependants: none }.definition(),
+    Sketch { ..second, dependants: none }.definition(),
+  )
 }
 
 type Digits = Int where 0 <= it <= 11
@@ -156,7 +160,7 @@ test "the warning is there if only a later row needs it" {
   wages = WageRange { from: 0, to: 100 }
   definition = Definition { ..tax(), formula: steep, wages, permitted_error: 2 }
   page = table_page(released(definition), none)
-  expect read_rows(page)[0].deduction == 0 and warns(page)
+  expect read_rows(page)[0].deductions == [0] and warns(page)
   check_pages(tax(), definition)
 }
 

@@ -28,8 +28,8 @@ pub spec fn could_take_too_much(content: WageTable) -> Bool {
 pub fn low_wage_warning(content: WageTable) -> Text? {
   claim result == if could_take_too_much(content) { some(warning) } else { none }
 
-  row = try content.rows.first_where(row => row.deduction > row.from)
-  prove changes.listed(content, row.from) == row.deduction
+  row = try content.rows.first_where(row => row.deductions[0] > row.from)
+  prove changes.listed(content, row.from) == row.deductions[0]
   warning
 }
 
@@ -89,12 +89,12 @@ fn page(heading: Str, content: WageTable, figures: Str) -> Text {
 fn row_lines(rows: [Row]) -> List<List<Text>> {
   claim result.size == rows.size + 1 and result[0] == ["Wage from", "Wage to", "Deduction"]
   claim every at, row in rows {
-    result[at + 1] == [amount(row.from), amount(row.to), amount(row.deduction)]
+    result[at + 1] == [amount(row.from), amount(row.to), amount(row.deductions[0])]
   }
 
   var lines: List<List<Text>> = [["Wage from", "Wage to", "Deduction"]]
   for row in rows {
-    lines.push([amount(row.from), amount(row.to), amount(row.deduction)])
+    lines.push([amount(row.from), amount(row.to), amount(row.deductions[0])])
   }
 
   lines

@@ -52,6 +52,7 @@ pub fn with_dependants(definition: Definition, allowance: Cents, up_to: LastColu
 pub fn family_tax() -> Definition { with_dependants(income_tax(), 7_000, up_to: 2) }
 
 pub type Small = Int where 0 <= it <= 120
+pub type Modest = Int where 0 <= it <= 40
 pub type Tiny = Int where 0 <= it <= 6
 pub type WholePercent = Int where 0 <= it <= 100
 
@@ -66,6 +67,7 @@ pub data Sketch {
   mode: RoundingMode,
   wage_cap: Small?,
   deduction_cap: Small?,
+  dependants: (Modest, LastColumn)?,
 }
 
 pub fn Sketch.definition(self) -> Definition {
@@ -80,6 +82,7 @@ pub fn Sketch.definition(self) -> Definition {
     formula: Formula {
       wage_cap: @wage_cap.map(cap => Cents(cap + 60)),
       allowances: [Allowance { name: "personal", amount: @allowance }],
+      dependants: @dependants.map(((allowance, up_to)) => DependantAllowance { allowance, up_to }),
       rates,
       rounding: Rounding { step: @step + 1, mode: @mode },
       deduction_cap: @deduction_cap.map(cap => Cents(cap)),

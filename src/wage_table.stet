@@ -1,8 +1,8 @@
 // Divides a range of wages into as few rows as the permitted error allows, without charging a wage
-// that owes nothing.
+// that owes nothing. The rows are shared by a column for each number of dependants.
 import server/store
 import ./definition { Definition }
-import ./formula
+import ./formula { Dependants }
 import ./money { Cents, WageRange }
 
 part proofs/wage_table
@@ -10,8 +10,19 @@ part proofs/wage_table
 // The most rows that the service puts in one table, which would print as some 200 pages.
 pub const row_limit = 10_000
 
-// Both ends are included.
-pub data Row { from: Cents, to: Cents, deduction: Cents }
+// Both ends are included. There's a deduction for each column, from 0 dependants up.
+pub data Row { from: Cents, to: Cents, deductions: List<Cents> }
+
+pub Row is store.Row {
+  version = 2
+  fn upgrade(take old: RowV1) -> Row {
+    Row { from: old.from, to: old.to, deductions: [old.deduction] }
+  }
+}
+
+// A row as it was saved before tables had columns.
+data RowV1 { from: Cents, to: Cents, deduction: Cents }
+pub RowV1 is store.Row
 
 // These claims only look at the rows' ends, so that they can also be tested when a saved table is
 // read. The lemmas at the end of this file say what follows for every wage.
@@ -20,6 +31,8 @@ pub type WageTable { pub readonly definition: Definition, pub readonly rows: Lis
   claim every row in @rows {
     ends_are_accurate(@definition, row) and is_longest(@definition, row)
   }
+
+  claim every row in @rows { never_rises(row.deductions) }
 
 pub WageTable is store.Row, Equal
 
@@ -35,31 +48,54 @@ pub spec fn spans(rows: [Row], wages: WageRange) -> Bool {
   rows.size > 0 and is_unbroken(rows, wages) and rows[rows.size - 1].to == wages.to
 }
 
-// The deduction is also no more than the last wage owes, which keeps it under any cap.
+// Each deduction is also no more than the last wage owes, which keeps it under any cap.
 spec fn ends_are_accurate(definition: Definition, row: Row) -> Bool {
-  row.deduction - definition.formula.deduction(row.from, 0) <= definition.permitted_error
-    and 0 <= definition.formula.deduction(row.to, 0) - row.deduction <= definition.permitted_error
+  row.deductions.size == definition.formula.last_column() + 1
+    and every dependants, deduction in row.deductions {
+      deduction - definition.formula.deduction(row.from, dependants) <= definition.permitted_error
+        and 0
+          <= definition.formula.deduction(row.to, dependants) - deduction
+          <= definition.permitted_error
+    }
 }
 
-// No single deduction would suit both the row's first wage and the wage after its last. Only 0
-// suits a wage that owes nothing, though a table that an earlier build released may charge one.
+// In some column, no single deduction would suit both the row's first wage and the wage after its
+// last. Only 0 suits a wage that owes nothing, though a table that an earlier build released may
+// charge one.
 spec fn is_longest(definition: Definition, row: Row) -> Bool {
+  row.to >= definition.wages.to or any dependants in 0..=definition.formula.last_column() {
+    ends_row(definition, row, dependants)
+  }
+}
+
+spec fn ends_row(definition: Definition, row: Row, dependants: Dependants) -> Bool {
   if row.to >= definition.wages.to { return true }
-  lowest = definition.formula.deduction(row.from, 0)
-  rise = definition.formula.deduction(row.to + 1, 0) - lowest
+  lowest = definition.formula.deduction(row.from, dependants)
+  rise = definition.formula.deduction(row.to + 1, dependants) - lowest
   rise > 2 * definition.permitted_error
-    or (lowest == 0 and row.deduction == 0 and rise > definition.permitted_error)
+    or (lowest == 0 and row.deductions.get(dependants) == 0 and rise > definition.permitted_error)
 }
 
-pub spec fn is_accurate(definition: Definition, wage: Int, deduction: Int) -> Bool {
-  (deduction - definition.formula.due(wage, 0)).abs() <= definition.permitted_error
+spec fn never_rises(deductions: [Cents]) -> Bool {
+  every at in 1..deductions.size { deductions[at] <= deductions[at - 1] }
 }
 
-// Whether the rows take nothing from any wage that owes nothing.
+pub spec fn is_accurate(
+  definition: Definition,
+  wage: Int,
+  dependants: Int,
+  deduction: Int,
+) -> Bool {
+  (deduction - definition.formula.due(wage, dependants)).abs() <= definition.permitted_error
+}
+
+// Whether the rows take nothing from any wage that owes nothing, in any column.
 pub spec fn spares_exempt(definition: Definition, rows: [Row]) -> Bool {
   every row in rows {
-    every wage in row.from..=row.to {
-      if definition.formula.due(wage, 0) == 0 { row.deduction == 0 }
+    every dependants, deduction in row.deductions {
+      every wage in row.from..=row.to {
+        if definition.formula.due(wage, dependants) == 0 { deduction == 0 }
+      }
     }
   }
 }
@@ -67,7 +103,10 @@ pub spec fn spares_exempt(definition: Definition, rows: [Row]) -> Bool {
 // Whether these rows would do as the definition's table, however they were chosen.
 pub spec fn is_acceptable(definition: Definition, rows: [Row]) -> Bool {
   spans(rows, definition.wages) and spares_exempt(definition, rows) and every row in rows {
-    every wage in row.from..=row.to { is_accurate(definition, wage, row.deduction) }
+    row.deductions.size == definition.formula.last_column() + 1
+      and every dependants, deduction in row.deductions {
+        every wage in row.from..=row.to { is_accurate(definition, wage, dependants, deduction) }
+      }
   }
 }
 
@@ -91,10 +130,11 @@ pub fn build(definition: Definition, max_rows: Size) -> WageTable? {
     invariant definition.wages.from <= from <= definition.wages.to
 
     row = longest_row(definition, from)
+    to = row.to
     rows.push(row)
     proof first_wage_owes_least(definition, rows)
-    if row.to == definition.wages.to { return WageTable { definition, rows } }
-    from = row.to + 1
+    if to == definition.wages.to { return WageTable { definition, rows } }
+    from = to + 1
   }
 
   prove every other: List<Row> {
@@ -106,37 +146,58 @@ pub fn build(definition: Definition, max_rows: Size) -> WageTable? {
   none
 }
 
-// A row can go on until the formula has risen by twice the permitted error, if it deducts the
-// amount halfway up. One whose first wage owes nothing deducts nothing, so it only has room for
-// half that rise. The formula never falls, so a binary search finds the last wage.
+// Each column in turn cuts the row short, if it has to.
 fn longest_row(definition: Definition, from: Cents) -> Row {
   require from <= definition.wages.to
   claim result.from == from and from <= result.to <= definition.wages.to
   claim ends_are_accurate(definition, result) and is_longest(definition, result)
-  claim if definition.formula.due(from, 0) == 0 { result.deduction == 0 }
+  claim never_rises(result.deductions)
+  claim every dependants, deduction in result.deductions {
+    if definition.formula.due(from, dependants) == 0 { deduction == 0 }
+  }
 
-  lowest = definition.formula.deduction(from, 0)
-  is_exempt = lowest == 0
-  limit = lowest + definition.permitted_error * if is_exempt { 1 } else { 2 }
+  columns = definition.formula.last_column() + 1
+  var to = definition.wages.to
+  for dependants in 0..columns { to = last_allowed(definition, dependants, from, to) }
 
-  var inside: Int = from, outside = definition.wages.to + 1
+  deductions =
+    List.filled_by(columns, dependants => deduction_for(definition, dependants, from, to))
+  Row { from, to, deductions }
+}
+
+// Returns the last wage, up to `to`, that one column allows in a row. It can go on until the
+// formula has risen by twice the permitted error, if it deducts the amount halfway up. If the first
+// wage owes nothing, it deducts nothing, so it only has room for half that rise. The formula never
+// falls, so a binary search finds the wage.
+fn last_allowed(definition: Definition, dependants: Dependants, from: Cents, to: Cents) -> Cents {
+  require from <= to
+  claim from <= result <= to
+
+  lowest = definition.formula.deduction(from, dependants)
+  limit = lowest + definition.permitted_error * if lowest == 0 { 1 } else { 2 }
+  if definition.formula.deduction(to, dependants) <= limit { return to }
+
+  var inside = from, outside = to
   while outside - inside > 1 {
-    invariant definition.formula.due(inside, 0) <= limit
+    invariant definition.formula.due(inside, dependants) <= limit
 
     // This is what makes the row as long as it can be.
-    invariant outside > definition.wages.to or definition.formula.due(outside, 0) > limit
+    invariant definition.formula.due(outside, dependants) > limit
 
     middle = (inside + outside) / 2
-    if definition.formula.deduction(middle, 0) <= limit {
+    if definition.formula.deduction(middle, dependants) <= limit {
       inside = middle
     } else {
       outside = middle
     }
   }
 
-  proof formula.higher_wage_never_owes_less(definition.formula, from, inside, 0)
-  deduction = if is_exempt { 0 } else { (lowest + definition.formula.deduction(inside, 0)) / 2 }
-  Row { from, to: inside, deduction }
+  inside
+}
+
+fn deduction_for(definition: Definition, dependants: Dependants, from: Cents, to: Cents) -> Cents {
+  lowest = definition.formula.deduction(from, dependants)
+  if lowest == 0 { 0 } else { (lowest + definition.formula.deduction(to, dependants)) / 2 }
 }
 
 // This isn't one of the type's claims, since a table that an earlier build released may fail it.
@@ -144,11 +205,17 @@ pub fn WageTable.spares_exempt_wages(self) -> Bool {
   claim result == spares_exempt(@definition, @rows)
 
   proof first_wage_owes_least(@definition, @rows)
-  @rows.all(row => row.deduction == 0 or @definition.formula.deduction(row.from, 0) > 0)
+  for row in @rows {
+    for dependants, deduction in row.deductions {
+      if deduction > 0 and @definition.formula.deduction(row.from, dependants) == 0 { return false }
+    }
+  }
+
+  true
 }
 
 // Returns none if the wage is outside the table's range.
-pub fn WageTable.row_for(self, wage: Cents) -> Row? {
+pub fn WageTable.row_for(self, wage: Cents) -> read Row? {
   claim (result is not none) == (@definition.wages.from <= wage <= @definition.wages.to)
   claim if result is some(row) { @rows.has(row) and row.from <= wage <= row.to }
   claim every row in @rows {
@@ -167,13 +234,13 @@ pub data Lookup { row: Row, deduction: Cents }
 pub fn WageTable.look_up(self, wage: Cents) -> Lookup? {
   claim result?.row == @row_for(wage)
   claim if result is some(found) {
-    is_accurate(@definition, wage, found.deduction)
-      and (found.deduction == found.row.deduction or found.row.deduction > wage)
+    is_accurate(@definition, wage, 0, found.deduction)
+      and (found.deduction == found.row.deductions[0] or found.row.deductions[0] > wage)
   }
 
   claim if result is some(found) { found.deduction <= wage }
   claim if result is some(found) and @definition.formula.deduction_cap is some(cap) {
-    found.deduction <= found.row.deduction <= cap
+    found.deduction <= found.row.deductions[0] <= cap
   }
 
   claim if result is some(found) and spares_exempt(@definition, @rows) {
@@ -181,8 +248,8 @@ pub fn WageTable.look_up(self, wage: Cents) -> Lookup? {
   }
 
   row = try @row_for(wage)
-  proof each_wage_is_within_the_error(self, row, wage)
-  Lookup { row, deduction: min(row.deduction, wage) }
+  proof each_wage_is_within_the_error(self, row, wage, 0)
+  Lookup { row, deduction: min(row.deductions[0], wage) }
 }
 
 pub proof fn each_wage_is_in_one_row(built: WageTable, wage: Cents) {
@@ -192,12 +259,18 @@ pub proof fn each_wage_is_in_one_row(built: WageTable, wage: Cents) {
   count_in_first_rows(built.rows, built.definition.wages, wage, built.rows.size)
 }
 
-pub proof fn each_wage_is_within_the_error(built: WageTable, row: Row, wage: Cents) {
+pub proof fn each_wage_is_within_the_error(
+  built: WageTable,
+  row: Row,
+  wage: Cents,
+  dependants: Dependants,
+) {
   require built.rows.has(row), row.from <= wage <= row.to
-  claim is_accurate(built.definition, wage, row.deduction)
+  require dependants <= built.definition.formula.last_column()
+  claim is_accurate(built.definition, wage, dependants, row.deductions[dependants])
 
-  formula.higher_wage_never_owes_less(built.definition.formula, row.from, wage, 0)
-  formula.higher_wage_never_owes_less(built.definition.formula, wage, row.to, 0)
+  formula.higher_wage_never_owes_less(built.definition.formula, row.from, wage, dependants)
+  formula.higher_wage_never_owes_less(built.definition.formula, wage, row.to, dependants)
 }
 
 pub proof fn no_table_has_fewer_rows(built: WageTable, other: [Row]) {

@@ -1,19 +1,22 @@
 import ./formula { Formula, Rounding }
-import ./samples { Sketch, flat_tax, income_tax, tax }
+import ./samples { Sketch, family_tax, flat_tax, income_tax, tax, with_dependants }
 
 fn rows_of(definition: Definition) -> List<Row> { samples.table_of(definition).rows }
 
 test "a row lasts until the formula has risen by twice the permitted error, or once from 0" {
   expect rows_of(Definition { ..tax(), wages: WageRange { from: 0, to: 45_000 } }) == [
-    Row { from: 0, to: 25_002, deduction: 0 },
-    Row { from: 25_003, to: 35_007, deduction: 2_001 },
-    Row { from: 35_008, to: 45_000, deduction: 4_001 },
+    Row { from: 0, to: 25_002, deductions: [0] },
+    Row { from: 25_003, to: 35_007, deductions: [2_001] },
+    Row { from: 35_008, to: 45_000, deductions: [4_001] },
   ]
 }
 
 // Each row as its first wage, its last wage and its deduction.
 fn figures(definition: Definition) -> List<(Int, Int, Int)> {
-  rows_of(definition).map(row => (Int(row.from), Int(row.to), Int(row.deduction)))
+  rows_of(definition).map(row => {
+    [deduction] = row.deductions else panic("it has several columns")
+    (Int(row.from), Int(row.to), Int(deduction))
+  })
 }
 
 test "wages that owe nothing are in a row that deducts nothing, even if that takes another row" {
@@ -42,15 +45,15 @@ test "a wage owes nothing if the formula rounds it to nothing" {
 test "with no error permitted, there's a row for each amount that the formula rounds to" {
   formula = Formula { ..tax().formula, rounding: Rounding { step: 10_000, mode: :down } }
   expect rows_of(Definition { ..tax(), formula, permitted_error: 0 }) == [
-    Row { from: 0, to: 69_999, deduction: 0 },
-    Row { from: 70_000, to: 100_000, deduction: 10_000 },
+    Row { from: 0, to: 69_999, deductions: [0] },
+    Row { from: 70_000, to: 100_000, deductions: [10_000] },
   ]
 }
 
 test "a range of one wage has one exact row" {
   wage = money.max_cents
   expect rows_of(Definition { ..tax(), wages: WageRange { from: wage, to: wage } })
-    == [Row { from: wage, to: wage, deduction: 19_999_996_000 }]
+    == [Row { from: wage, to: wage, deductions: [19_999_996_000] }]
 }
 
 test "a table may have just as many rows as the limit" {
@@ -58,37 +61,89 @@ test "a table may have just as many rows as the limit" {
   expect build(tax(), 8) is none
 }
 
+test "the columns share their rows, and each deducts 0 or the middle" {
+  expect rows_of(family_tax()) == [
+    Row { from: 0, to: 25_002, deductions: [0, 0, 0] },
+    Row { from: 25_003, to: 32_002, deductions: [1_700, 0, 0] },
+    Row { from: 32_003, to: 39_002, deductions: [3_100, 1_700, 0] },
+    Row { from: 39_003, to: 49_007, deductions: [4_801, 3_401, 2_001] },
+    Row { from: 49_008, to: 54_506, deductions: [6_802, 4_951, 3_551] },
+    Row { from: 54_507, to: 59_508, deductions: [8_803, 6_252, 4_601] },
+    Row { from: 59_509, to: 60_000, deductions: [9_902, 7_102, 5_151] },
+  ]
+
+  expect rows_of(with_dependants(flat_tax(100, 0, 500, permitted_error: 100), 150, up_to: 1)) == [
+    Row { from: 0, to: 100, deductions: [0, 0] },
+    Row { from: 101, to: 250, deductions: [175, 0] },
+    Row { from: 251, to: 451, deductions: [351, 201] },
+    Row { from: 452, to: 500, deductions: [476, 326] },
+  ]
+}
+
+test "the caps and the rounding apply in every column" {
+  var capped = with_dependants(flat_tax(10, 2_900, 3_100, permitted_error: 0), 1_000, up_to: 4)
+  capped.formula.wage_cap = 3_000
+  capped.formula.rounding = Rounding { step: 50, mode: :down }
+  capped.formula.deduction_cap = 250
+  expect rows_of(capped) == [
+    Row { from: 2_900, to: 2_999, deductions: [250, 150, 50, 0, 0] },
+    Row { from: 3_000, to: 3_100, deductions: [250, 200, 100, 0, 0] },
+  ]
+}
+
+fn column_count(definition: Definition) -> Int {
+  if definition.formula.dependants is some(option) { option.up_to + 1 } else { 1 }
+}
+
 // Tries every way of dividing the wages, and doesn't assume that the formula never falls.
 fn fewest_rows(definition: Definition) -> Int {
-  var owed = List<Int>(), fewest: List<Int> = [0]
-  for wage in definition.wages.from..=definition.wages.to {
-    owed.push(definition.formula.deduction(wage, 0))
-    var best = owed.size, low = money.max_cents, high = 0
-    for start in reverse 0..owed.size {
-      low = min(low, owed[start])
-      high = max(high, owed[start])
-      most_deducted = if low == 0 { 0 } else { low + definition.permitted_error }
-      if high - definition.permitted_error <= most_deducted { best = min(best, fewest[start] + 1) }
+  (wages, columns) = (definition.wages, column_count(definition))
+  var fewest: List<Int> = [0]
+  for to in wages.from..=wages.to {
+    var best = fewest.size
+    var lows = List.filled(columns, money.max_cents), highs = List.filled(columns, 0)
+    for from in reverse wages.from..to + 1 {
+      var suits_all = true
+      for dependants in 0..columns {
+        owed = definition.formula.deduction(from, dependants)
+        (low, high) = (min(lows[dependants], owed), max(highs[dependants], owed))
+        lows[dependants] = low
+        highs[dependants] = high
+        most_deducted = if low == 0 { 0 } else { low + definition.permitted_error }
+        if high - definition.permitted_error > most_deducted { suits_all = false }
+      }
+
+      if suits_all { best = min(best, fewest[from - wages.from] + 1) }
     }
 
     fewest.push(best)
   }
 
-  fewest[owed.size]
+  fewest[fewest.size - 1]
 }
 
-// Grows each row a cent at a time, for as long as some deduction suits all of its wages.
+// Returns none if the deduction that the rules give doesn't suit all of these wages.
+fn plain_deduction(definition: Definition, dependants: Int, from: Int, to: Int) -> Cents? {
+  owed =
+    List.filled_by(to - from + 1, at => Int(definition.formula.deduction(from + at, dependants)))
+  middle = ((owed.min() else 0) + (owed.max() else 0)) / 2
+  deduction = if owed.has(0) { 0 } else { middle }
+  if owed.any(amount => (amount - deduction).abs() > definition.permitted_error) { return none }
+  deduction
+}
+
+// Grows each row a cent at a time, for as long as every column has a deduction that suits it.
 fn plain_rows(definition: Definition) -> List<Row> {
-  (formula, wages, error) = (definition.formula, definition.wages, definition.permitted_error)
-  var rows = List<Row>(), from: Int = wages.from
-  while from <= wages.to {
-    var row = Row { from, to: from, deduction: 0 }, owed = List<Int>()
-    for to in from..=wages.to {
-      owed.push(formula.deduction(to, 0))
-      middle = ((owed.min() else 0) + (owed.max() else 0)) / 2
-      deduction = if owed.has(0) { 0 } else { middle }
-      if owed.any(amount => (amount - deduction).abs() > error) { break }
-      row = Row { from, to, deduction }
+  var rows = List<Row>(), from: Int = definition.wages.from
+  while from <= definition.wages.to {
+    var row = Row { from, to: from, deductions: [] }
+    for to in from..=definition.wages.to {
+      suited = List.filled_by(
+        column_count(definition),
+        dependants => plain_deduction(definition, dependants, from, to),
+      )
+      if suited.has(none) { break }
+      row = Row { from, to, deductions: suited.filter_map(deduction => deduction) }
     }
 
     rows.push(row)
@@ -106,9 +161,13 @@ test "no wage that owes nothing is charged, by its row or by a lookup" (sketch: 
   definition = sketch.definition()
   built = samples.table_of(definition)
   for wage in definition.wages.from..=definition.wages.to {
-    if definition.formula.deduction(wage, 0) == 0 {
-      expect built.row_for(wage)?.deduction == 0 and built.look_up(wage)?.deduction == 0
+    for dependants in 0..column_count(definition) {
+      if definition.formula.deduction(wage, dependants) == 0 {
+        expect built.row_for(wage)?.deductions.get(dependants) == 0
+      }
     }
+
+    if definition.formula.deduction(wage, 0) == 0 { expect built.look_up(wage)?.deduction == 0 }
   }
 }
 
@@ -118,8 +177,10 @@ test "a small table is right at every wage, and no other division is shorter" (s
   expect rows.size == fewest_rows(definition)
   for wage in definition.wages.from..=definition.wages.to {
     covering = rows.filter(row => row.from <= wage <= row.to)
-    expect covering.size == 1
-    expect (covering[0].deduction - definition.formula.deduction(wage, 0)).abs()
-      <= definition.permitted_error
+    expect covering.size == 1 and covering[0].deductions.size == column_count(definition)
+    for dependants, deduction in covering[0].deductions {
+      expect (deduction - definition.formula.deduction(wage, dependants)).abs()
+        <= definition.permitted_error
+    }
   }
 }

@@ -8,21 +8,25 @@ proof fn stays_ahead(definition: Definition, rows: [Row], other: [Row], at: Int)
 
   if at > 0 { stays_ahead(definition, rows, other, at - 1) }
 
-  // Otherwise the other row would cover two wages that are too far apart.
+  // Otherwise, in some column, the other row would cover two wages that are too far apart.
   if other[at].to > rows[at].to {
-    prove is_accurate(definition, rows[at].from, other[at].deduction)
-    prove is_accurate(definition, rows[at].to + 1, other[at].deduction)
+    prove every dependants, deduction in other[at].deductions {
+      is_accurate(definition, rows[at].from, dependants, deduction)
+        and is_accurate(definition, rows[at].to + 1, dependants, deduction)
+    }
   }
 }
 
 // So a row covers a wage that owes nothing just when it begins with one.
 proof fn first_wage_owes_least(definition: Definition, rows: [Row]) {
   claim every row in rows {
-    every wage in row.from..=row.to {
-      definition.formula.due(row.from, 0) <= definition.formula.due(wage, 0)
+    every dependants in 0..row.deductions.size {
+      every wage in row.from..=row.to {
+        definition.formula.due(row.from, dependants) <= definition.formula.due(wage, dependants)
+      }
     }
   } by {
-    formula.higher_wage_never_owes_less(definition.formula, row.from, wage, 0)
+    formula.higher_wage_never_owes_less(definition.formula, row.from, wage, dependants)
   }
 }
 

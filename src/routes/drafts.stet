@@ -7,9 +7,10 @@ import /src/access
 import /src/definition { Definition, Name, Period }
 import /src/draft { Draft }
 import /src/state { database }
-import /src/wage_table { Row, row_limit }
+import /src/wage_table { row_limit }
 import ./examples { ExampleView }
 import ./paging { Listing, PageQuery }
+import ./rows { RowView }
 
 pub fn add_routes(edit router: http.Router<Text>) {
   router.read("GET /drafts", list)
@@ -90,13 +91,13 @@ fn delete(caller: SignedIn<Text>, request: Request, id: Str) -> Response {
   })
 }
 
-data Preview is Json { revision: Int, rows: List<Row> }
+data Preview is Json { revision: Int, rows: List<RowView> }
 
 fn preview(_: SignedIn<Text>, request: Request, id: Str) -> Preview {
   database.read(request, state => {
     draft = error.found(state.drafts.get(id))
     built = wage_table.build(draft.definition, row_limit) else fail too_many_rows()
-    Preview { revision: draft.revision, rows: built.rows }
+    Preview { revision: draft.revision, rows: built.rows.map(rows.view) }
   })
 }
 

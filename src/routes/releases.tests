@@ -2,7 +2,7 @@ import json
 import tasks
 import server/scenarios { anonymous, kill, start, wait }
 import /src/definition { Definition }
-import /src/samples { flat_tax, tax }
+import /src/samples { family_tax, flat_tax, tax, with_dependants }
 import /src/scenes {
   manager, new_draft, new_example, release_for, specialist, with_server, with_server_in,
 }
@@ -23,6 +23,22 @@ test "a manager's release publishes the rows that were previewed, for good" {
     kill()
     start([])
     expect anonymous().get("/tables/{id}").json_at("rows") == rows
+  })
+}
+
+test "a row with columns has a list of deductions, in a preview and once it's saved" {
+  with_server(() => {
+    meg = manager("meg")
+    id = new_draft(meg, family_tax())
+    preview = meg.get("/drafts/{id}/rows")
+    expect preview.json_at("rows.3") == `{"from":39003,"to":49007,"deductions":[4801,3401,2001]}`
+    expect release_for(meg, id, "2027-03-05").int_at("row_count") == 7
+
+    kill()
+    start([])
+    shown = anonymous().get("/tables/{id}")
+    expect shown.json_at("rows") == preview.json_at("rows")
+    expect shown.json_at("formula.dependants") == `{"allowance":7000,"up_to":2}`
   })
 }
 
@@ -80,6 +96,19 @@ test "the row that deducts nothing counts toward the limit" {
     for refused in [meg.get("/drafts/{over}/rows"), release_for(meg, over, "2027-03-05")] {
       expect refused.status() == 422 and refused.text_at("error") == "too_many_rows"
     }
+  })
+}
+
+test "the limit is on rows, however many columns they have" {
+  with_server(() => {
+    meg = manager("meg")
+    replies = [29_998, 29_999].map(to => {
+      definition = with_dependants(flat_tax(100, 0, to, permitted_error: 1), 0, up_to: 10)
+      release_for(meg, new_draft(meg, definition), "2027-03-05")
+    })
+
+    expect replies[0].int_at("row_count") == 10_000
+    expect replies[1].text_at("error") == "too_many_rows"
   })
 }
 

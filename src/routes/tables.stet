@@ -12,8 +12,8 @@ import /src/money { Cents, WageRange }
 import /src/printing
 import /src/release { Release }
 import /src/state { State, database }
-import /src/wage_table { Row }
 import ./paging { Listing, PageQuery }
+import ./rows { RowView }
 
 // privacy.stet proves that these show nothing secret. It covers the function that each handler
 // passes the state to, so put any new logic there.
@@ -66,7 +66,7 @@ pub data TableView is Json {
   replaced_by: Text?,
   corrections: List<Text>,  // the ids of the notices in which another table replaces this one
   formula: Formula,
-  rows: List<Row>,
+  rows: List<RowView>,
   warning: Text?,
 }
 
@@ -79,7 +79,7 @@ pub fn view(state: State, id: Str) -> TableView {
   claim if succeeds {
     state.releases.row(id) is some(shown)
       and result.replaced_by == state.replacement_for(id)
-      and result.rows == shown.content.rows
+      and result.rows == shown.content.rows.map(rows.view)
       and (result.warning is not none) == printing.could_take_too_much(shown.content)
   }
 
@@ -89,7 +89,7 @@ pub fn view(state: State, id: Str) -> TableView {
     replaced_by: state.replacement_for(id),
     corrections: state.notices.all_by(it => it.tables).under(id).keys(),
     formula: released.content.definition.formula,
-    rows: released.content.rows,
+    rows: released.content.rows.map(rows.view),
     warning: printing.low_wage_warning(released.content),
   }
 }
@@ -104,7 +104,7 @@ pub fn page(state: State, id: Str) -> Text {
 }
 
 pub data Question is http.Query { name: Name, period: Period, payday: Date, wage: Cents }
-pub data Answer is Json { table_id: Text, row: Row, deduction: Cents }
+pub data Answer is Json { table_id: Text, row: RowView, deduction: Cents }
 
 pub fn Question.series(self) -> Series { Series { name: @name, period: @period } }
 
@@ -117,7 +117,7 @@ pub fn answer(state: State, question: Question) -> Answer {
     state.is_in_force(result.table_id, question.series(), question.payday)
       and state.releases.row(result.table_id) is some(released)
       and released.content.look_up(question.wage) is some(found)
-      and result.row == found.row
+      and result.row == rows.view(found.row)
       and result.deduction == found.deduction
   }
 
@@ -135,5 +135,5 @@ pub fn answer(state: State, question: Question) -> Answer {
     else fail error.new(404, "No such table is in force on that payday.", code: "no_table")
   found = state.release(table_id).content.look_up(question.wage)
     else fail error.new(422, "That wage is outside the table's range.", code: "wage_out_of_range")
-  Answer { table_id, row: found.row, deduction: found.deduction }
+  Answer { table_id, row: rows.view(found.row), deduction: found.deduction }
 }
