@@ -4,7 +4,7 @@ import server/access_test { Customer }
 import server/request_search
 import server/scenarios { Reply, TestClient, anonymous }
 import server/two_worlds
-import ./samples { tax }
+import ./samples { tax, with_dependants }
 import ./scenes {
   admin, manager, new_draft, new_example, publish, release_for, session, specialist, with_server,
 }
@@ -38,12 +38,13 @@ fn set_up_team(name: Str) -> Customer {
   id = new_draft(worker, tax(20))
   _ = boss.post("{new_example(worker, id, 0, 0)}/approve", "")
   _ = release_for(boss, id, "2027-03-02")
-  _ = publish(boss, tax(21), "2027-04-02")
+  _ = publish(boss, with_dependants(tax(21), 7_000, up_to: 2), "2027-04-02")
   copy_id = worker.post("/tables/{id}/drafts", "").text_at("id")
   _ = worker.put("/drafts/{copy_id}", json.encode(tax(22)))
   example = json.object().put("wage", 50_000).put("deduction", 1).put("note", name).finish()
   _ = worker.post("/drafts/{copy_id}/examples", example)
   _ = worker.get("/lookup?name=tax&period=weekly&payday=2027-04-02&wage=50000")
+  _ = worker.get("/lookup?name=tax&period=weekly&payday=2027-04-02&wage=50000&dependants=1")
 
   passwords = json.object()
     .put("old_password", "{name}-spare password")

@@ -79,7 +79,7 @@ fn check_table_page(page: Str, definition: Definition) {
   for row in rows {
     for wage in [row.from, (row.from + row.to) / 2, row.to] {
       taken = if warns(page) { min(row.deductions[0], wage) } else { row.deductions[0] }
-      expect taken <= wage and taken == content.look_up(wage)?.deduction
+      expect taken <= wage and taken == content.look_up(wage, 0)?.deduction
     }
   }
 }

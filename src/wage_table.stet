@@ -229,27 +229,46 @@ pub fn WageTable.row_for(self, wage: Cents) -> read Row? {
 
 pub data Lookup { row: Row, deduction: Cents }
 
-// A row near a wage of 0 may deduct more than its lowest wages, which then lose only what was
-// earned.
-pub fn WageTable.look_up(self, wage: Cents) -> Lookup? {
-  claim result?.row == @row_for(wage)
+// Returns none if the table has no row for the wage, or no column for the dependants. A row near a
+// wage of 0 may deduct more than its lowest wages, which then lose only what was earned.
+pub fn WageTable.look_up(self, wage: Cents, dependants: Dependants) -> Lookup? {
+  claim if dependants <= (@definition.formula.dependants?.up_to else 0) {
+    result?.row == @row_for(wage)
+  } else {
+    result is none
+  }
+
   claim if result is some(found) {
-    is_accurate(@definition, wage, 0, found.deduction)
-      and (found.deduction == found.row.deductions[0] or found.row.deductions[0] > wage)
+    is_accurate(@definition, wage, dependants, found.deduction)
+      and found.deduction == min(found.row.deductions[dependants], wage)
   }
 
   claim if result is some(found) { found.deduction <= wage }
   claim if result is some(found) and @definition.formula.deduction_cap is some(cap) {
-    found.deduction <= found.row.deductions[0] <= cap
+    found.deduction <= found.row.deductions[dependants] <= cap
   }
 
   claim if result is some(found) and spares_exempt(@definition, @rows) {
-    if @definition.formula.due(wage, 0) == 0 { found.deduction == 0 }
+    if @definition.formula.due(wage, dependants) == 0 { found.deduction == 0 }
   }
 
   row = try @row_for(wage)
-  proof each_wage_is_within_the_error(self, row, wage, 0)
-  Lookup { row, deduction: min(row.deductions[0], wage) }
+  listed = try row.deductions.get(dependants)
+  proof each_wage_is_within_the_error(self, row, wage, dependants)
+  Lookup { row, deduction: min(listed, wage) }
+}
+
+pub proof fn one_more_dependant_never_deducts_more(
+  built: WageTable,
+  wage: Cents,
+  dependants: Dependants,
+) {
+  require dependants >= 1
+  claim if built.look_up(wage, dependants) is some(more) {
+    built.look_up(wage, dependants - 1) is some(fewer)
+      and more.deduction <= fewer.deduction
+      and more.row.deductions[dependants] <= fewer.row.deductions[dependants - 1]
+  }
 }
 
 pub proof fn each_wage_is_in_one_row(built: WageTable, wage: Cents) {

@@ -164,10 +164,21 @@ test "no wage that owes nothing is charged, by its row or by a lookup" (sketch: 
     for dependants in 0..column_count(definition) {
       if definition.formula.deduction(wage, dependants) == 0 {
         expect built.row_for(wage)?.deductions.get(dependants) == 0
+        expect built.look_up(wage, dependants)?.deduction == 0
       }
     }
+  }
+}
 
-    if definition.formula.deduction(wage, 0) == 0 { expect built.look_up(wage)?.deduction == 0 }
+test "one more dependant never means a larger deduction, in a row or a lookup" (sketch: Sketch) {
+  definition = sketch.definition()
+  built = samples.table_of(definition)
+  for row in built.rows { expect row.deductions.reversed().is_sorted() }
+  for wage in definition.wages.from..=definition.wages.to {
+    taken = List
+      .filled_by(100, dependants => built.look_up(wage, dependants)?.deduction)
+      .filter_map(deduction => deduction)
+    expect taken.size == column_count(definition) and taken.reversed().is_sorted()
   }
 }
 

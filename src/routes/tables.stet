@@ -7,11 +7,12 @@ import time { Date }
 import server/http { Anyone, Request, Response }
 import server/verbs { Verbs }
 import /src/definition { Name, Period, Series }
-import /src/formula { Formula }
+import /src/formula { Dependants, Formula }
 import /src/money { Cents, WageRange }
 import /src/printing
 import /src/release { Release }
 import /src/state { State, database }
+import /src/wage_table { WageTable }
 import ./paging { Listing, PageQuery }
 import ./rows { RowView }
 
@@ -103,7 +104,14 @@ pub fn page(state: State, id: Str) -> Text {
   printing.table_page(released, state.replacement_for(id).map(other => state.release(other)))
 }
 
-pub data Question is http.Query { name: Name, period: Period, payday: Date, wage: Cents }
+pub data Question is http.Query {
+  name: Name,
+  period: Period,
+  payday: Date,
+  wage: Cents,
+  dependants: Dependants = 0,
+}
+
 pub data Answer is Json { table_id: Text, row: RowView, deduction: Cents }
 
 pub fn Question.series(self) -> Series { Series { name: @name, period: @period } }
@@ -116,24 +124,39 @@ pub fn answer(state: State, question: Question) -> Answer {
   claim if succeeds {
     state.is_in_force(result.table_id, question.series(), question.payday)
       and state.releases.row(result.table_id) is some(released)
-      and released.content.look_up(question.wage) is some(found)
+      and released.content.look_up(question.wage, question.dependants) is some(found)
       and result.row == rows.view(found.row)
       and result.deduction == found.deduction
   }
 
-  // It's only refused if no table has begun, or the one in force doesn't cover the wage.
+  // It's only refused if no table has begun, or the one in force has no such wage or column.
   claim if fails {
     (every id: Text { not state.has_begun(id, question.series(), question.payday) })
       or any id: Text {
         state.is_in_force(id, question.series(), question.payday)
-          and state.releases.row(id)?.content.definition.wages is some(wages)
-          and not (wages.from <= question.wage <= wages.to)
+          and state.releases.row(id)?.content.definition is some(definition)
+          and not (definition.wages.from <= question.wage <= definition.wages.to
+            and question.dependants <= (definition.formula.dependants?.up_to else 0))
       }
   }
 
   table_id = state.in_force(question.series(), question.payday)
     else fail error.new(404, "No such table is in force on that payday.", code: "no_table")
-  found = state.release(table_id).content.look_up(question.wage)
-    else fail error.new(422, "That wage is outside the table's range.", code: "wage_out_of_range")
+  released = state.release(table_id)
+  found = released.content.look_up(question.wage, question.dependants)
+    else fail out_of_range(released.content, question.wage)
   Answer { table_id, row: rows.view(found.row), deduction: found.deduction }
+}
+
+// Says why a lookup found nothing. If both are outside the table, the wage comes first.
+fn out_of_range(content: WageTable, wage: Cents) -> error.Error {
+  if content.row_for(wage) is none {
+    error.new(422, "That wage is outside the table's range.", code: "wage_out_of_range")
+  } else {
+    error.new(
+      422,
+      "The table has no column for that many dependants.",
+      code: "dependants_out_of_range",
+    )
+  }
 }

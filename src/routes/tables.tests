@@ -1,6 +1,6 @@
 import server/scenarios { Reply, anonymous }
 import /src/definition { Definition }
-import /src/samples { flat_tax, income_tax, tax }
+import /src/samples { family_tax, flat_tax, income_tax, tax, with_dependants }
 import /src/scenes { manager, new_draft, publish, release_for, with_server }
 
 with scenarios
@@ -77,6 +77,53 @@ test "a later row may still need the warning, and a lookup still stops at the wa
     }
 
     expect [100, 101, 250].map(wage => ask("2027-04-02", wage).int_at("deduction")) == [0, 101, 201]
+  })
+}
+
+fn ask_with(wage: Int, dependants: Str) -> Reply {
+  anonymous()
+    .get("/lookup?name=tax&period=weekly&payday=2027-04-02&wage={wage}&dependants={dependants}")
+}
+
+test "a lookup uses the column for its dependants" {
+  with_server(() => {
+    _ = publish(manager("meg"), Definition { ..family_tax(), name: "tax" }, "2027-04-02")
+    expect ask("2027-04-02", 45_000).int_at("deduction") == 4_801
+    for dependants, deduction in [4_801, 3_401, 2_001] {
+      found = ask_with(45_000, "{dependants}")
+      expect found.int_at("deduction") == deduction
+      expect found.json_at("row") == `{"from":39003,"to":49007,"deductions":[4801,3401,2001]}`
+    }
+
+    for dependants in ["3", "99"] {
+      refused = ask_with(45_000, dependants)
+      expect refused.status() == 422 and refused.text_at("error") == "dependants_out_of_range"
+    }
+
+    for bad in ["-1", "100", "1.5", "two", ""] { expect ask_with(45_000, bad).status() == 400 }
+    for dependants in ["1", "3"] {
+      expect ask_with(60_001, dependants).text_at("error") == "wage_out_of_range"
+    }
+  })
+}
+
+test "a table without the option has just the column for no dependants" {
+  with_server(() => {
+    _ = publish(manager("meg"), tax(), "2027-04-02")
+    expect ask_with(45_000, "0").body == ask("2027-04-02", 45_000).body
+    expect ask_with(45_000, "1").text_at("error") == "dependants_out_of_range"
+  })
+}
+
+test "a table with columns may need the warning, and a lookup in it stops at the wage" {
+  with_server(() => {
+    steep = with_dependants(flat_tax(100, 0, 500, permitted_error: 100), 150, up_to: 1)
+    id = publish(manager("meg"), steep, "2027-04-02")
+    for path in ["/tables/{id}", "/tables/{id}/print"] {
+      expect anonymous().get(path).contains("deduct only the wage")
+    }
+
+    expect ["0", "1"].map(dependants => ask_with(260, dependants).int_at("deduction")) == [260, 201]
   })
 }
 
