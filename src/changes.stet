@@ -1,5 +1,6 @@
 // Finds which wage ranges differ between two tables, and by how much.
 import json { Json }
+import ./formula { Dependants }
 import ./money { Cents, max_cents }
 import ./wage_table { WageTable }
 
@@ -14,8 +15,8 @@ pub data Change {
 
 pub Change is Json { writes_null = true }
 
-pub spec fn listed(content: WageTable, wage: Cents) -> Cents? {
-  (try content.row_for(wage)).deductions[0]
+pub spec fn listed(content: WageTable, wage: Cents, dependants: Dependants) -> Cents? {
+  content.row_for(wage)?.deductions.get(dependants)
 }
 
 // Whether all that a change says is true, of every wage in its range.
@@ -30,7 +31,8 @@ pub spec fn is_true(change: Change, before: WageTable, after: WageTable) -> Bool
     and change.old_deduction != change.new_deduction
     and every wage: Cents {
       if change.from <= wage <= change.to {
-        listed(before, wage) == change.old_deduction and listed(after, wage) == change.new_deduction
+        listed(before, wage, 0) == change.old_deduction
+          and listed(after, wage, 0) == change.new_deduction
       }
     }
 }
@@ -39,7 +41,7 @@ pub fn between(before: WageTable, after: WageTable) -> List<Change> {
   claim every change in result { is_true(change, before, after) }
   claim every at in 1..result.size { result[at - 1].to < result[at].from }
   claim every wage: Cents {
-    if listed(before, wage) != listed(after, wage) {
+    if listed(before, wage, 0) != listed(after, wage, 0) {
       any change in result { change.from <= wage <= change.to }
     }
   }
@@ -74,7 +76,7 @@ data Stretch { to: Cents, deduction: Cents? }
 fn stretch_from(content: WageTable, from: Cents) -> Stretch {
   claim from <= result.to
   claim every wage: Cents {
-    if from <= wage <= result.to { listed(content, wage) == result.deduction }
+    if from <= wage <= result.to { listed(content, wage, 0) == result.deduction }
   }
 
   if content.row_for(from) is some(row) {

@@ -2,7 +2,7 @@
 import server/scenarios { anonymous }
 import ./definition { Definition }
 import ./draft { Draft }
-import ./formula { Allowance, Formula, Percent, Rate }
+import ./formula { Allowance, DependantAllowance, Formula, Percent, Rate }
 import ./money { Cents, WageRange, max_cents }
 import ./notice { Notice }
 import ./printing { notice_page, table_page }
@@ -21,7 +21,7 @@ fn read_cents(text: Str) -> Int {
 }
 
 // Returns the cells of each line under the headings. Each has to end where its heading does.
-fn read_columns(page: Str, headings: [Str]) -> List<List<Text>> {
+fn read_columns(page: Str, headings: [Text]) -> List<List<Text>> {
   lines = (page.cut_text("\n\n").1 else panic("there's no table")).lines()
   expect lines[0].words().list().join(" ") == headings.join(" ")
   ends = headings.map(heading => lines[0].cut_text(heading).0.size + heading.size)
@@ -33,9 +33,23 @@ fn read_columns(page: Str, headings: [Str]) -> List<List<Text>> {
   })
 }
 
+fn has_columns(page: Str) -> Bool {
+  page.lines().has("Use the column for the employee's number of dependants.")
+}
+
 fn read_rows(page: Str) -> List<Row> {
-  read_columns(page, ["Wage from", "Wage to", "Deduction"]).map(cells => {
-    Row { from: read_cents(cells[0]), to: read_cents(cells[1]), deductions: [read_cents(cells[2])] }
+  var headings: List<Text> = ["Wage from", "Wage to"]
+  if has_columns(page) {
+    // This counts the cells in the last line, whose first two are wages.
+    count = (page.lines().last() else "").words().count() - 2
+    headings.extend(List.filled_by(count, dependants => "{dependants}"))
+  } else {
+    headings.push("Deduction")
+  }
+
+  read_columns(page, headings).map(cells => {
+    deductions = cells[2..].map(cell => Cents(read_cents(cell)))
+    Row { from: read_cents(cells[0]), to: read_cents(cells[1]), deductions }
   })
 }
 
@@ -70,7 +84,8 @@ fn listed(rows: [Row], wage: Int) -> Int? {
 fn check_table_page(page: Str, definition: Definition) {
   (content, rows) = (table_of(definition), read_rows(page))
   expect rows == content.rows
-  expect warns(page) == rows.any(row => row.deductions[0] > row.from)
+  expect has_columns(page) == (definition.formula.dependants is not none)
+  expect warns(page) == rows.any(row => row.deductions.any(deduction => deduction > row.from))
 
   error = page.cut_text("Each deduction is within ").1 else panic("the error isn't given")
   expect read_cents(error.cut(' ').0) == definition.permitted_error
@@ -78,8 +93,10 @@ fn check_table_page(page: Str, definition: Definition) {
   // Someone who does just as the page says takes what a lookup gives, and never more than the wage.
   for row in rows {
     for wage in [row.from, (row.from + row.to) / 2, row.to] {
-      taken = if warns(page) { min(row.deductions[0], wage) } else { row.deductions[0] }
-      expect taken <= wage and taken == content.look_up(wage, 0)?.deduction
+      for dependants, deduction in row.deductions {
+        taken = if warns(page) { min(deduction, wage) } else { deduction }
+        expect taken <= wage and taken == content.look_up(wage, dependants)?.deduction
+      }
     }
   }
 }
@@ -118,26 +135,31 @@ fn check_pages(first: Definition, second: Definition) {
 }
 
 test "small tables and their notice read back" (first: Sketch, second: Sketch) {
-  // Pages don't show columns yet.
-  check_pages(
-    Sketch { ..first, dependants: none }.definition(),
-    Sketch { ..second, dependants: none }.definition(),
-  )
+  check_pages(first.definition(), second.definition())
 }
 
 type Digits = Int where 0 <= it <= 11
 
-// A table of at most some 20 rows, whose wages may have any number of digits.
-data Wide { digits: Digits, start: Cents?, end: Cents, allowance: Cents, percent: Percent }
+// A table of at most some 40 rows, whose wages may have any number of digits.
+data Wide {
+  digits: Digits,
+  start: Cents?,
+  end: Cents,
+  allowance: Cents,
+  percent: Percent,
+  dependants: DependantAllowance?,
+}
 
 fn Wide.definition(self) -> Definition {
   scale = 10.pow(@digits)
   to = scale - @end % scale
   from = (@start else 0) % to
   allowances = [Allowance { name: "personal", amount: @allowance % scale }]
+  dependants =
+    @dependants.map(option => DependantAllowance { ..option, allowance: option.allowance % scale })
   Definition {
     ..tax(),
-    formula: Formula { allowances, rates: [Rate { above: 0, percent: @percent }] },
+    formula: Formula { allowances, dependants, rates: [Rate { above: 0, percent: @percent }] },
     wages: WageRange { from, to },
     permitted_error: (to - from) / 40,
   }

@@ -1,6 +1,7 @@
 // Lays out tables and notices as plain text, for clients who keep them on paper.
 import unicode
 import ./changes { Change }
+import ./formula { Dependants }
 import ./money { Cents }
 import ./notice { Notice }
 import ./release { Release }
@@ -20,7 +21,9 @@ const warning = "If a deduction is more than the wage, deduct only the wage."
 // Whether someone who followed just the rows would take more than some wage.
 pub spec fn could_take_too_much(content: WageTable) -> Bool {
   any wage: Cents {
-    changes.listed(content, wage) is some(deduction) and deduction > wage
+    any dependants: Dependants {
+      changes.listed(content, wage, dependants) is some(deduction) and deduction > wage
+    }
   }
 }
 
@@ -28,8 +31,9 @@ pub spec fn could_take_too_much(content: WageTable) -> Bool {
 pub fn low_wage_warning(content: WageTable) -> Text? {
   claim result == if could_take_too_much(content) { some(warning) } else { none }
 
+  // No column deducts more than the first.
   row = try content.rows.first_where(row => row.deductions[0] > row.from)
-  prove changes.listed(content, row.from) == row.deductions[0]
+  prove changes.listed(content, row.from, 0) == row.deductions[0]
   warning
 }
 
@@ -40,7 +44,7 @@ fn replacement_line(replacement: Frozen<Release>?) -> Text {
 }
 
 pub fn table_page(released: Release, replacement: Frozen<Release>?) -> Text {
-  claim result.ends_with(columns(row_lines(released.content.rows)))
+  claim result.ends_with(columns(row_lines(released.content)))
   claim if could_take_too_much(released.content) { result.contains(warning) }
 
   var heading = "{title(released)}\nFor paydays from {released.payday}.\n"
@@ -48,7 +52,11 @@ pub fn table_page(released: Release, replacement: Frozen<Release>?) -> Text {
 
   permitted_error = amount(released.content.definition.permitted_error)
   heading.add("Each deduction is within {permitted_error} of the formula's.\n")
-  page(heading, released.content, columns(row_lines(released.content.rows)))
+  if released.content.has_dependants() {
+    heading.add("Use the column for the employee's number of dependants.\n")
+  }
+
+  page(heading, released.content, columns(row_lines(released.content)))
 }
 
 // `replacement` is the table that replaces `after` in its turn.
@@ -86,18 +94,40 @@ fn page(heading: Str, content: WageTable, figures: Str) -> Text {
   "{heading}{text}\n\n{figures}"
 }
 
-fn row_lines(rows: [Row]) -> List<List<Text>> {
-  claim result.size == rows.size + 1 and result[0] == ["Wage from", "Wage to", "Deduction"]
-  claim every at, row in rows {
-    result[at + 1] == [amount(row.from), amount(row.to), amount(row.deductions[0])]
-  }
+fn row_lines(content: WageTable) -> List<List<Text>> {
+  claim result.size == content.rows.size + 1 and result[0] == row_headings(content)
+  claim every at, row in content.rows { result[at + 1] == row_cells(row) }
 
-  var lines: List<List<Text>> = [["Wage from", "Wage to", "Deduction"]]
-  for row in rows {
-    lines.push([amount(row.from), amount(row.to), amount(row.deductions[0])])
-  }
-
+  var lines: List<List<Text>> = [row_headings(content)]
+  for row in content.rows { lines.push(row_cells(row)) }
   lines
+}
+
+fn row_headings(content: WageTable) -> List<Text> {
+  claim if content.definition.formula.dependants is some(option) {
+    result.size == option.up_to + 3
+      and result[0] == "Wage from"
+      and result[1] == "Wage to"
+      and every dependants in 0..=option.up_to { result[dependants + 2] == "{dependants}" }
+  } else {
+    result == ["Wage from", "Wage to", "Deduction"]
+  }
+
+  option = content.definition.formula.dependants else return ["Wage from", "Wage to", "Deduction"]
+  var headings: List<Text> = ["Wage from", "Wage to"]
+  for dependants in 0..option.up_to + 1 { headings.push("{dependants}") }
+  headings
+}
+
+fn row_cells(row: Row) -> List<Text> {
+  claim result.size == row.deductions.size + 2
+    and result[0] == amount(row.from)
+    and result[1] == amount(row.to)
+  claim every at, deduction in row.deductions { result[at + 2] == amount(deduction) }
+
+  var cells: List<Text> = [amount(row.from), amount(row.to)]
+  for deduction in row.deductions { cells.push(amount(deduction)) }
+  cells
 }
 
 fn change_lines(found: [Change]) -> List<List<Text>> {

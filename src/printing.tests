@@ -1,7 +1,7 @@
 import server/scenarios { anonymous }
 import ./definition { Definition }
 import ./money { WageRange }
-import ./samples { tax }
+import ./samples { family_tax, tax }
 import ./scenes { manager, new_draft, publish, with_server }
 
 expect [0, 5, -5, 123_456_789].map(amount) == ["0.00", "0.05", "-0.05", "1,234,567.89"]
@@ -49,6 +49,28 @@ test "a table and its correction are printed" with scenarios {
          350.08   400.00  35.01  40.02    +5.01
          400.01   400.09      -  40.02    added
          400.10   410.00      -  51.26    added
+
+      """
+  })
+}
+
+test "a table is printed with a column for each number of dependants" with scenarios {
+  with_server(() => {
+    id = publish(manager("meg"), family_tax(), "2027-04-02")
+    expect anonymous().get("/tables/{id}/print").body == """
+      income-tax, weekly pay, edition 1
+      For paydays from 2027-04-02.
+      Each deduction is within 10.00 of the formula's.
+      Use the column for the employee's number of dependants.
+
+      Wage from  Wage to      0      1      2
+           0.00   250.02   0.00   0.00   0.00
+         250.03   320.02  17.00   0.00   0.00
+         320.03   390.02  31.00  17.00   0.00
+         390.03   490.07  48.01  34.01  20.01
+         490.08   545.06  68.02  49.51  35.51
+         545.07   595.08  88.03  62.52  46.01
+         595.09   600.00  99.02  71.02  51.51
 
       """
   })

@@ -200,6 +200,8 @@ fn deduction_for(definition: Definition, dependants: Dependants, from: Cents, to
   if lowest == 0 { 0 } else { (lowest + definition.formula.deduction(to, dependants)) / 2 }
 }
 
+pub fn WageTable.has_dependants(self) -> Bool { @definition.formula.dependants is not none }
+
 // This isn't one of the type's claims, since a table that an earlier build released may fail it.
 pub fn WageTable.spares_exempt_wages(self) -> Bool {
   claim result == spares_exempt(@definition, @rows)
