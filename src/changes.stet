@@ -1,11 +1,13 @@
-// Finds which wage ranges differ between two tables, and by how much.
+// Finds which wage ranges differ between two tables in each column, and by how much.
 import json { Json }
 import ./formula { Dependants }
 import ./money { Cents, max_cents }
 import ./wage_table { WageTable }
 
-// Both ends are included. A deduction is none if its table doesn't cover these wages.
+// Both ends are included. A deduction is none if its table doesn't cover these wages, or has no
+// such column.
 pub data Change {
+  dependants: Dependants = 0,
   from: Cents,
   to: Cents,
   old_deduction: Cents?,
@@ -13,7 +15,19 @@ pub data Change {
   difference: Int?,
 }
 
-pub Change is Json { writes_null = true }
+// A notice adds `dependants` if it shows them.
+pub Change is Json {
+  writes_null = true
+  skip dependants
+}
+
+pub fn shows_dependants(before: WageTable, after: WageTable) -> Bool {
+  claim result
+    == (before.definition.formula.dependants is not none
+      or after.definition.formula.dependants is not none)
+
+  before.has_dependants() or after.has_dependants()
+}
 
 pub spec fn listed(content: WageTable, wage: Cents, dependants: Dependants) -> Cents? {
   content.row_for(wage)?.deductions.get(dependants)
@@ -31,29 +45,77 @@ pub spec fn is_true(change: Change, before: WageTable, after: WageTable) -> Bool
     and change.old_deduction != change.new_deduction
     and every wage: Cents {
       if change.from <= wage <= change.to {
-        listed(before, wage, 0) == change.old_deduction
-          and listed(after, wage, 0) == change.new_deduction
+        listed(before, wage, change.dependants) == change.old_deduction
+          and listed(after, wage, change.dependants) == change.new_deduction
       }
     }
 }
 
+// They're in order, and couldn't be written as one change.
+spec fn follows(earlier: Change, later: Change) -> Bool {
+  if earlier.dependants != later.dependants { return earlier.dependants < later.dependants }
+  earlier.to < later.from
+    and (earlier.to + 1 < later.from
+      or earlier.old_deduction != later.old_deduction
+      or earlier.new_deduction != later.new_deduction)
+}
+
 pub fn between(before: WageTable, after: WageTable) -> List<Change> {
   claim every change in result { is_true(change, before, after) }
-  claim every at in 1..result.size { result[at - 1].to < result[at].from }
+  claim every at in 1..result.size { follows(result[at - 1], result[at]) }
+  claim every dependants: Dependants {
+    every wage: Cents {
+      if listed(before, wage, dependants) != listed(after, wage, dependants) {
+        any change in result {
+          change.dependants == dependants and change.from <= wage <= change.to
+        }
+      }
+    }
+  }
+
+  columns = max(before.definition.formula.last_column(), after.definition.formula.last_column()) + 1
+  var changes = List<Change>()
+  for dependants in 0..columns {
+    invariant every change in changes {
+      change.dependants < dependants and is_true(change, before, after)
+    }
+
+    changes.append(in_column(before, after, dependants))
+  }
+
+  changes
+}
+
+fn in_column(before: WageTable, after: WageTable, dependants: Dependants) -> List<Change> {
+  claim every change in result {
+    change.dependants == dependants and is_true(change, before, after)
+  }
+
+  claim every at in 1..result.size { follows(result[at - 1], result[at]) }
   claim every wage: Cents {
-    if listed(before, wage, 0) != listed(after, wage, 0) {
+    if listed(before, wage, dependants) != listed(after, wage, dependants) {
       any change in result { change.from <= wage <= change.to }
     }
   }
 
   var changes = List<Change>(), from = 0
   while from <= max_cents {
-    invariant every change in changes { change.to < from and is_true(change, before, after) }
+    invariant every change in changes {
+      change.dependants == dependants and change.to < from and is_true(change, before, after)
+    }
 
-    (was, now) = (stretch_from(before, from), stretch_from(after, from))
+    (was, now) = (stretch_from(before, dependants, from), stretch_from(after, dependants, from))
     to = min(was.to, now.to)
-    if was.deduction != now.deduction {
+
+    // Another column may end a row where this one's deduction stays the same.
+    if changes.last() is some(last)
+        and last.to + 1 == from
+        and last.old_deduction == was.deduction
+        and last.new_deduction == now.deduction {
+      changes[changes.size - 1].to = to
+    } else if was.deduction != now.deduction {
       changes.push(Change {
+        dependants,
         from,
         to,
         old_deduction: was.deduction,
@@ -72,15 +134,15 @@ fn increase(was: Cents?, now: Cents?) -> Int? { (try now) - (try was) }
 
 data Stretch { to: Cents, deduction: Cents? }
 
-// Returns what a table says of a wage, and the last wage of which it goes on saying so.
-fn stretch_from(content: WageTable, from: Cents) -> Stretch {
+// Returns what a column says of a wage, and a wage up to which it goes on saying so.
+fn stretch_from(content: WageTable, dependants: Dependants, from: Cents) -> Stretch {
   claim from <= result.to
   claim every wage: Cents {
-    if from <= wage <= result.to { listed(content, wage, 0) == result.deduction }
+    if from <= wage <= result.to { listed(content, wage, dependants) == result.deduction }
   }
 
   if content.row_for(from) is some(row) {
-    return Stretch { to: row.to, deduction: row.deductions[0] }
+    return Stretch { to: row.to, deduction: row.deductions.get(dependants) }
   }
 
   lowest = content.definition.wages.from

@@ -53,11 +53,15 @@ fn read_rows(page: Str) -> List<Row> {
   })
 }
 
-data Amendment { from: Int, to: Int, was: Int?, now: Int? }
+data Amendment { dependants: Int, from: Int, to: Int, was: Int?, now: Int? }
 
-fn read_amendments(page: Str) -> List<Amendment> {
+fn read_amendments(page: Str, has_dependants: Bool) -> List<Amendment> {
   if page.ends_with("\n\nNo deduction has changed.\n") { return [] }
-  read_columns(page, ["Wage from", "Wage to", "Was", "Now", "Change"]).map(cells => {
+  var headings: List<Text> = ["Wage from", "Wage to", "Was", "Now", "Change"]
+  if has_dependants { headings.insert(0, "Dependants") }
+  read_columns(page, headings).map(line => {
+    dependants = if has_dependants { line[0].to_int() else panic("that isn't a number") } else { 0 }
+    cells = line.last_items(5)
     was: Int? = if cells[2] == "-" { none } else { read_cents(cells[2]) }
     now: Int? = if cells[3] == "-" { none } else { read_cents(cells[3]) }
     match (was, now) {
@@ -69,7 +73,7 @@ fn read_amendments(page: Str) -> List<Amendment> {
       (_, none) => expect cells[4] == "removed"
     }
 
-    Amendment { from: read_cents(cells[0]), to: read_cents(cells[1]), was, now }
+    Amendment { dependants, from: read_cents(cells[0]), to: read_cents(cells[1]), was, now }
   })
 }
 
@@ -77,8 +81,11 @@ fn warns(page: Str) -> Bool {
   page.lines().has("If a deduction is more than the wage, deduct only the wage.")
 }
 
-fn listed(rows: [Row], wage: Int) -> Int? {
-  (try rows.first_where(row => row.from <= wage <= row.to)).deductions[0]
+fn listed(rows: [Row], wage: Int, dependants: Int) -> Int? {
+  rows
+    .first_where(row => row.from <= wage <= row.to)?.deductions
+    .get(dependants)
+    .map(cents => Int(cents))
 }
 
 fn check_table_page(page: Str, definition: Definition) {
@@ -103,17 +110,21 @@ fn check_table_page(page: Str, definition: Definition) {
 
 // The notice, penciled into the old page, has to give the new one.
 fn check_notice_page(page: Str, old_page: Str, new_page: Str) {
-  (amendments, before, after) = (read_amendments(page), read_rows(old_page), read_rows(new_page))
+  amendments = read_amendments(page, has_columns(old_page) or has_columns(new_page))
+  (before, after) = (read_rows(old_page), read_rows(new_page))
   expect warns(page) == (warns(new_page) and not amendments.is_empty())
 
   // All three pages say the same of each wage from one of these up to the next.
   edges = (before + after).flat_map(row => [Int(row.from), row.to + 1])
     + amendments.flat_map(amendment => [amendment.from, amendment.to + 1])
-  for wage in edges {
-    (was, now) = (listed(before, wage), listed(after, wage))
-    covering = amendments.filter(amendment => amendment.from <= wage <= amendment.to)
-    expect covering.map(amendment => (amendment.was, amendment.now))
-      == if was == now { [] } else { [(was, now)] }
+  for dependants in 0..=11 {
+    in_column = amendments.filter(amendment => amendment.dependants == dependants)
+    for wage in Set.of(edges) {
+      (was, now) = (listed(before, wage, dependants), listed(after, wage, dependants))
+      covering = in_column.filter(amendment => amendment.from <= wage <= amendment.to)
+      expect covering.map(amendment => (amendment.was, amendment.now))
+        == if was == now { [] } else { [(was, now)] }
+    }
   }
 }
 

@@ -69,8 +69,14 @@ pub fn notice_page(
   claim if changes.between(before.content, after.content).is_empty() {
     result.ends_with(no_change)
   } else {
-    result.ends_with(columns(change_lines(changes.between(before.content, after.content))))
-      and (result.contains(warning) or not could_take_too_much(after.content))
+    result.ends_with(
+      columns(
+        change_lines(
+          changes.between(before.content, after.content),
+          changes.shows_dependants(before.content, after.content),
+        )
+      )
+    ) and (result.contains(warning) or not could_take_too_much(after.content))
   }
 
   var heading = "Correction issued {notice.issued_on}: {title(after)}\n"
@@ -80,7 +86,8 @@ pub fn notice_page(
 
   found = changes.between(before.content, after.content)
   if found.is_empty() { return "{heading}{no_change}" }
-  page(heading, after.content, columns(change_lines(found)))
+  shows_dependants = changes.shows_dependants(before.content, after.content)
+  page(heading, after.content, columns(change_lines(found, shows_dependants)))
 }
 
 const no_change = "\nNo deduction has changed.\n"
@@ -130,13 +137,26 @@ fn row_cells(row: Row) -> List<Text> {
   cells
 }
 
-fn change_lines(found: [Change]) -> List<List<Text>> {
+fn change_lines(found: [Change], shows_dependants: Bool) -> List<List<Text>> {
   claim result.size == found.size + 1
-    and result[0] == ["Wage from", "Wage to", "Was", "Now", "Change"]
-  claim every at, change in found { result[at + 1] == change_cells(change) }
+  claim if shows_dependants {
+    result[0] == ["Dependants", "Wage from", "Wage to", "Was", "Now", "Change"]
+      and every at, change in found {
+        result[at + 1] == ["{change.dependants}"] + change_cells(change)
+      }
+  } else {
+    result[0] == ["Wage from", "Wage to", "Was", "Now", "Change"]
+      and every at, change in found { result[at + 1] == change_cells(change) }
+  }
 
   var lines: List<List<Text>> = [["Wage from", "Wage to", "Was", "Now", "Change"]]
-  for change in found { lines.push(change_cells(change)) }
+  if shows_dependants { lines[0].insert(0, "Dependants") }
+  for change in found {
+    var cells = change_cells(change)
+    if shows_dependants { cells.insert(0, "{change.dependants}") }
+    lines.push(cells)
+  }
+
   lines
 }
 

@@ -6,6 +6,7 @@ import time { Date }
 import server/http { Anyone, Request, Response }
 import server/verbs { Verbs }
 import /src/changes { Change }
+import /src/formula { Dependants }
 import /src/notice { Notice }
 import /src/printing
 import /src/state { State, database }
@@ -48,10 +49,20 @@ pub fn listing(state: State, query: PageQuery) -> Listing<NoticeSummary> {
   Listing { items: found.items.map(((id, notice)) => summary(state, id, notice)), next: found.next }
 }
 
+pub data ChangeView is Json { dependants: Dependants?, change: format.Flat<Change> }
+
+fn change_view(change: Change, shows_dependants: Bool) -> ChangeView {
+  claim result.change == format.Flat(change)
+  claim result.dependants == if shows_dependants { some(change.dependants) } else { none }
+
+  dependants: Dependants? = if shows_dependants { change.dependants } else { none }
+  ChangeView { dependants, change: format.Flat(change) }
+}
+
 pub data NoticeView is Json {
   summary: format.Flat<NoticeSummary>,
   new_table_replaced_by: Text?,
-  changes: List<Change>,
+  changes: List<ChangeView>,
   warning: Text?,
 }
 
@@ -67,15 +78,18 @@ pub fn view(state: State, id: Str) -> NoticeView {
       and state.releases.row(issued.new_table) is some(now)
       and result.new_table_replaced_by == state.replacement_for(issued.new_table)
       and result.changes == changes.between(was.content, now.content)
+        .map(change => change_view(change, changes.shows_dependants(was.content, now.content)))
       and (result.warning is not none) == printing.could_take_too_much(now.content)
   }
 
   notice = error.found(state.notices.get(id))
   (before, after) = (state.release(notice.old_table), state.release(notice.new_table))
+  shows_dependants = changes.shows_dependants(before.content, after.content)
   NoticeView {
     summary: format.Flat(summary(state, id, notice)),
     new_table_replaced_by: state.replacement_for(notice.new_table),
-    changes: changes.between(before.content, after.content),
+    changes: changes.between(before.content, after.content)
+      .map(change => change_view(change, shows_dependants)),
     warning: printing.low_wage_warning(after.content),
   }
 }

@@ -3,9 +3,10 @@ import tasks
 import server/scenarios { anonymous }
 import /src/definition { Definition }
 import /src/formula { Formula }
-import /src/samples { tax }
+import /src/samples { flat_tax, tax, with_dependants }
 import /src/scenes {
-  manager, new_draft, new_example, publish, release_for, replacements, specialist, with_server,
+  manager, new_draft, new_example, publish, release_for, replacements, session, specialist,
+  with_server,
 }
 
 with scenarios
@@ -30,6 +31,81 @@ test "a correction tells clients which wages changed, and by how much" {
     expect notice.json_at("changes")
       == `[{"from":85033,"to":95037,"old_deduction":14007,"new_deduction":14003,"difference":-4},`
         + `{"from":95038,"to":100000,"old_deduction":15504,"new_deduction":14003,"difference":-1501}]`
+  })
+}
+
+// Returns the newest notice's path.
+fn release_edition(definition: Definition, payday: Str) -> Text {
+  _ = publish(session("meg"), definition, payday)
+  "/corrections/{anonymous().get("/corrections").text_at("items.0.id")}"
+}
+
+// Each change as its dependants, its wages, and its old and new deduction.
+fn changes_at(path: Str) -> List<Text> {
+  notice = anonymous().get(path)
+  List.filled_by(notice.int_at("changes.size"), at => {
+    ["dependants", "from", "to", "old_deduction", "new_deduction"]
+      .map(field => notice.json_at("changes.{at}.{field}"))
+      .join(" ")
+  })
+}
+
+test "notices go column by column, as a table gains, changes and loses its columns" {
+  with_server(() => {
+    var levy = flat_tax(10, 0, 4_999, permitted_error: 100)
+    levy.formula.rounding.mode = :down
+    _ = publish(manager("meg"), levy, "2027-04-02")
+
+    gained = release_edition(with_dependants(levy, 2_000, up_to: 1), "2027-04-09")
+    expect changes_at(gained)
+      == ["0 1010 3009 201 200", "0 3010 3019 201 400", "1 0 3009 null 0", "1 3010 4999 null 200"]
+
+    expect anonymous().get("{gained}/print").body == """
+      Correction issued 2027-03-01: tax, weekly pay, edition 2
+      This replaces edition 1 for paydays from 2027-04-09.
+
+      Dependants  Wage from  Wage to   Was   Now  Change
+               0      10.10    30.09  2.01  2.00   -0.01
+               0      30.10    30.19  2.01  4.00   +1.99
+               1       0.00    30.09     -  0.00   added
+               1      30.10    49.99     -  2.00   added
+
+      """
+
+    changed = release_edition(with_dependants(levy, 4_000, up_to: 1), "2027-04-16")
+    expect changes_at(changed)
+      == ["0 1010 3009 200 201", "0 3010 3019 400 201", "1 3010 4999 200 0"]
+
+    lost = release_edition(levy, "2027-04-23")
+    expect anonymous().get(lost).json_at("changes")
+      == `[{"dependants":1,"from":0,"to":4999,"old_deduction":0,"new_deduction":null,"difference":null}]`
+    expect anonymous()
+      .get("{lost}/print").body
+      .ends_with("1       0.00    49.99  0.00    -  removed\n")
+
+    editions = anonymous().get("/tables")
+    plain_rows = `[{"from":0,"to":1009,"deduction":0},{"from":1010,"to":3019,"deduction":201},`
+      + `{"from":3020,"to":4999,"deduction":400}]`
+    for at, rows in [
+      plain_rows,
+      `[{"from":0,"to":1009,"deductions":[0,0]},{"from":1010,"to":3009,"deductions":[200,0]},`
+        + `{"from":3010,"to":4999,"deductions":[400,200]}]`,
+      `[{"from":0,"to":1009,"deductions":[0,0]},{"from":1010,"to":3019,"deductions":[201,0]},`
+        + `{"from":3020,"to":4999,"deductions":[400,0]}]`,
+      plain_rows,
+    ] {
+      expect anonymous().get("/tables/{editions.text_at("items.{at}.id")}").json_at("rows") == rows
+    }
+
+    // It's the table in force that has to have the column.
+    replies = ["02", "09", "23"].map(
+      day => anonymous()
+        .get("/lookup?name=tax&period=weekly&payday=2027-04-{day}&wage=4000&dependants=1")
+    )
+    expect replies[1].int_at("deduction") == 200
+    for at in [0, 2] {
+      expect replies[at].text_at("error") == "dependants_out_of_range"
+    }
   })
 }
 
