@@ -1,4 +1,4 @@
-// Takes the largest table that the limits allow through the built server, and kills it partway.
+// Takes the largest tables that the limits allow through the built server, and kills it partway.
 import exec
 import json { Json }
 import settings
@@ -32,6 +32,95 @@ fn largest_definition(allowance: Int) -> Text {
     + `],"rates":[`
     + rates.join(",")
     + `]}}`
+}
+
+data WideRow is Json { from: Int, to: Int, deductions: List<Int> }
+data WideTable is Json { rows: List<WideRow>, corrections: List<Text> = [] }
+
+data WideChange is Json {
+  dependants: Int,
+  from: Int,
+  to: Int,
+  old_deduction: Int,
+  new_deduction: Int,
+}
+
+data WideNotice is Json { changes: List<WideChange> }
+data WideAnswer is Json { deduction: Int }
+
+// This has 11 columns. Its rates fall, so each column in turn cuts a row shorter, which is slowest.
+fn widest_definition(permitted_error: Int) -> Text {
+  band = highest_wage / 50
+  allowances = List.filled(50, `{"name":"personal","amount":1}`)
+  rates = List.filled_by(50, at => {
+    `{"above":ABOVE,"percent":PERCENT}`
+      .replace("ABOVE", "{at * band}")
+      .replace("PERCENT", "99.{99 - at}")
+  })
+
+  `{"name":"wide","period":"yearly","wages":`
+    + json.object().put("from", 0).put("to", highest_wage).finish()
+    + `,"permitted_error":`
+    + "{permitted_error}"
+    + `,"formula":{"dependants":`
+    + json.object().put("allowance", band).put("up_to", 10).finish()
+    + `,"allowances":[`
+    + allowances.join(",")
+    + `],"rates":[`
+    + rates.join(",")
+    + `]}}`
+}
+
+// Returns the table's id.
+fn release_widest(api: web.Client, permitted_error: Int) -> Text {
+  body = widest_definition(permitted_error)
+  id = api.post("/drafts", :bytes("application/json", body)).parse_json<Saved>().id
+  preview = api.get_json<WideTable>("/drafts/{id}/rows").rows
+  release(api, id, 1)
+  if api.get_json<WideTable>("/tables/{id}").rows != preview { panic("the preview was different") }
+  id
+}
+
+fn listed(rows: [WideRow], wage: Int, dependants: Int) -> Int {
+  rows[rows.partition_point(row => row.to < wage)].deductions[dependants]
+}
+
+// The two tables end their rows at different wages, so the notice has some 200,000 changes.
+fn check_widest(api: web.Client, first: Str, second: Str) {
+  (before, after) =
+    (api.get_json<WideTable>("/tables/{first}"), api.get_json<WideTable>("/tables/{second}"))
+  if before.rows.size != 10_000 { panic("the wide table has {before.rows.size} rows") }
+  if api.get("/tables/{first}/print").text().lines().size != 10_008 {
+    panic("the wide page is cut short")
+  }
+
+  var expected = List<WideChange>()
+  starts = Set.of((before.rows + after.rows).map(row => row.from)).keys().sorted()
+  for dependants in 0..=10 {
+    for at, from in starts {
+      to = (starts.get(at + 1) else (highest_wage + 1)) - 1
+      (was, now) = (listed(before.rows, from, dependants), listed(after.rows, from, dependants))
+      if was != now {
+        expected.push(WideChange { dependants, from, to, old_deduction: was, new_deduction: now })
+      }
+    }
+  }
+
+  path: Url = "/corrections/{before.corrections[0]}"
+  large = web.Request { max_body: 64 << 20 }
+  if api.request(path, large).parse_json<WideNotice>().changes != expected {
+    panic("the wide notice is wrong")
+  }
+
+  if api.request("{path}/print", large).text().lines().size != expected.size + 6 {
+    panic("the wide notice is cut short")
+  }
+
+  question: Url =
+    "/lookup?name=wide&period=yearly&payday=9999-12-31&wage={highest_wage}&dependants=10"
+  if api.get_json<WideAnswer>(question).deduction != listed(after.rows, highest_wage, 10) {
+    panic("the wide lookup is wrong")
+  }
 }
 
 fn add_approved_examples(api: web.Client, id: Str) {
@@ -94,6 +183,7 @@ fn main() {
 
   _ = api.request("/drafts/{second}", edit_request)
   release(api, second, 2)
+  (first_wide, second_wide) = (release_widest(api, 4_993_200), release_widest(api, 4_994_200))
 
   _ = exec.stop(server, :kill, 0s)
   server = start()
@@ -118,6 +208,8 @@ fn main() {
   answer =
     api.get_json<Answer>("/lookup?name=tax&period=yearly&payday=9999-12-31&wage={highest_wage}")
   if answer.table_id != second or answer.row.to != highest_wage { panic("the lookup is wrong") }
+
+  check_widest(api, first_wide, second_wide)
 
   // On Windows, :term is a kill.
   stopped = exec.stop(server, :term, 10s)

@@ -12,7 +12,11 @@ import ./drafts
 import ./tables
 
 pub fn add_routes(edit router: http.Router<Text>) {
-  router.write("POST /drafts/:id/release", release_draft)
+  // The slowest table with 11 columns takes most of the usual 250 ms to build.
+  router.with(
+    http.Options { cpu: 1s },
+    group => group.write("POST /drafts/:id/release", release_draft),
+  )
 }
 
 // The table takes the draft's place, and its id.
