@@ -158,11 +158,49 @@ fn longest_row(definition: Definition, from: Cents) -> Row {
 
   columns = definition.formula.last_column() + 1
   var to = definition.wages.to
-  for dependants in 0..columns { to = last_allowed(definition, dependants, from, to) }
+  for dependants in 0..columns {
+    invariant from <= to <= definition.wages.to
+    invariant every done in 0..dependants { allows(definition, done, from, to) }
+    invariant to == definition.wages.to
+      or any done in 0..dependants { not allows(definition, done, from, to + 1) }
 
-  deductions =
-    List.filled_by(columns, dependants => deduction_for(definition, dependants, from, to))
+    shorter = last_allowed(definition, dependants, from, to)
+    prove every done in 0..dependants { allows(definition, done, from, shorter) } by {
+      formula.higher_wage_never_owes_less(definition.formula, shorter, to, done)
+    }
+
+    to = shorter
+  }
+
+  var deductions = List<Cents>()
+  for dependants in 0..columns {
+    invariant deductions.size == dependants
+    invariant every done, deduction in deductions {
+      deduction == deduction_for(definition, done, from, to)
+    }
+
+    deductions.push(deduction_for(definition, dependants, from, to))
+  }
+
+  prove every at in 1..columns { deductions[at] <= deductions[at - 1] } by {
+    formula.more_dependants_never_owe_more(definition.formula, from, at - 1, at)
+    formula.more_dependants_never_owe_more(definition.formula, to, at - 1, at)
+  }
+
+  prove every dependants in 0..columns {
+    definition.formula.due(from, dependants) <= definition.formula.due(to, dependants)
+  } by {
+    formula.higher_wage_never_owes_less(definition.formula, from, to, dependants)
+  }
+
   Row { from, to, deductions }
+}
+
+// Whether one column would let these wages share a row.
+spec fn allows(definition: Definition, dependants: Int, from: Int, to: Int) -> Bool {
+  lowest = definition.formula.due(from, dependants)
+  rise = definition.formula.due(to, dependants) - lowest
+  rise <= definition.permitted_error or (lowest != 0 and rise <= 2 * definition.permitted_error)
 }
 
 // Returns the last wage, up to `to`, that one column allows in a row. It can go on until the
@@ -171,7 +209,8 @@ fn longest_row(definition: Definition, from: Cents) -> Row {
 // falls, so a binary search finds the wage.
 fn last_allowed(definition: Definition, dependants: Dependants, from: Cents, to: Cents) -> Cents {
   require from <= to
-  claim from <= result <= to
+  claim from <= result <= to and allows(definition, dependants, from, result)
+  claim result == to or not allows(definition, dependants, from, result + 1)
 
   lowest = definition.formula.deduction(from, dependants)
   limit = lowest + definition.permitted_error * if lowest == 0 { 1 } else { 2 }
@@ -196,6 +235,13 @@ fn last_allowed(definition: Definition, dependants: Dependants, from: Cents, to:
 }
 
 fn deduction_for(definition: Definition, dependants: Dependants, from: Cents, to: Cents) -> Cents {
+  claim if definition.formula.due(from, dependants) == 0 {
+    result == 0
+  } else {
+    result
+      == (definition.formula.due(from, dependants) + definition.formula.due(to, dependants)) / 2
+  }
+
   lowest = definition.formula.deduction(from, dependants)
   if lowest == 0 { 0 } else { (lowest + definition.formula.deduction(to, dependants)) / 2 }
 }
