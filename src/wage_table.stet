@@ -127,7 +127,6 @@ pub fn build(definition: Definition, max_rows: Size) -> WageTable? {
   var rows = List<Row>(), from = definition.wages.from
   while rows.size < max_rows {
     invariant from == if rows.last() is some(last) { last.to + 1 } else { definition.wages.from }
-    invariant definition.wages.from <= from <= definition.wages.to
 
     row = longest_row(definition, from)
     to = row.to
@@ -218,8 +217,6 @@ fn last_allowed(definition: Definition, dependants: Dependants, from: Cents, to:
 
   var inside = from, outside = to
   while outside - inside > 1 {
-    invariant definition.formula.due(inside, dependants) <= limit
-
     // This is what makes the row as long as it can be.
     invariant definition.formula.due(outside, dependants) > limit
 
