@@ -2,8 +2,9 @@
 
 An HTTP service that publishes compact payroll lookup tables. Specialists draft a deduction formula
 and worked examples, the service divides wages into as few rows as the permitted error allows
-without charging a wage that owes nothing, and a manager releases the table for a future payday. When
-one table replaces another, a notice tells clients which wage ranges changed, and by how much.
+without charging a wage that owes nothing, and a manager releases the table for a future payday. A
+table may have a column for each number of dependants. When one table replaces another, a notice
+tells clients which wage ranges changed, and by how much.
 
 ## Running it
 
@@ -51,45 +52,88 @@ pay that's left after allowances, with up to four decimal places. The total is r
 multiple of `step`: `down`, `up`, `half_up` or `half_even` (the default is the one shown). A period is
 `daily`, `weekly`, `fortnightly`, `semimonthly`, `four_weekly`, `monthly`, `quarterly` or `yearly`.
 
+### A column for each number of dependants
+A formula's `dependants` adds its `allowance` to the others once for each dependant, and gives the
+table a column for each number from 0 to `up_to`, which is from 1 to 10. Going on from above:
+
+```sh
+option='"dependants": {"allowance": 7000, "up_to": 2}'
+family=$(staff $api/drafts --json "$(echo "$definition" | sed "s/\"rates\"/$option, &/")" | field id)
+staff $api/drafts/$family/examples --json '{"wage": 45000, "dependants": 1, "deduction": 3600}'
+staff $api/drafts/$family/release --json '{"revision": 1, "payday": "2040-02-03"}'
+curl -s $api/tables/$family/print
+curl -s "$api/lookup?name=income-tax&period=weekly&payday=2040-02-03&wage=45000&dependants=1"
+```
+```text
+income-tax, weekly pay, edition 3
+For paydays from 2040-02-03.
+Each deduction is within 10.00 of the formula's.
+Use the column for the employee's number of dependants.
+
+Wage from  Wage to      0      1      2
+     0.00   250.02   0.00   0.00   0.00
+   250.03   320.02  17.00   0.00   0.00
+   320.03   390.02  31.00  17.00   0.00
+   390.03   490.07  48.01  34.01  20.01
+   490.08   545.06  68.02  49.51  35.51
+   545.07   595.08  88.03  62.52  46.01
+   595.09   600.00  99.02  71.02  51.51
+{"table_id":"…","row":{"from":39003,"to":49007,"deductions":[4801,3401,2001]},"deduction":3401}
+```
+
+Such a row has `deductions`, from 0 dependants up, in place of `deduction`. An example or a lookup
+takes `dependants` from 0 (the default) to 99. A lookup gets 422 `dependants_out_of_range` if the
+table in force has no such column, and a table without the option has just the one for 0. If either
+of a notice's tables has the option, each change has `dependants`, and a column that only one of
+them has is listed as added or removed.
+
+**Take a backup before you first start this build on older data.** That data reads as it did. But
+rows are saved in a new form, even without the option, so once this build has saved a table, an
+earlier one won't start on the data.
+
+### Routes
 | Who | Route | What it does |
 |-|-|-|
 | Anyone | `GET /tables`, `/tables/:id`, `/tables/:id/print` | Shows released tables, and what replaces each |
-| | `GET /lookup?name&period&payday&wage` | Finds a wage in the table that's in force |
+| | `GET /lookup?name&period&payday&wage&dependants` | Finds a wage in the table that's in force. `dependants` is optional |
 | | `GET /corrections`, `/corrections/:id`, `/corrections/:id/print` | Shows notices, newest first. Each one's page and JSON say if its new table is replaced in turn |
 | All staff | `POST /login`, `/logout`, `/password` | The last takes `old_password` and `new_password` |
 | | `GET`, `POST /drafts`; `GET`, `PUT`, `DELETE /drafts/:id` | Keeps drafts, and shows whether each example agrees |
 | | `GET /drafts/:id/rows` | Previews the rows |
-| | `POST /drafts/:id/examples`, `DELETE /drafts/:id/examples/:example_id` | Keeps examples: `wage`, `deduction` and an optional `note` |
+| | `POST /drafts/:id/examples`, `DELETE /drafts/:id/examples/:example_id` | Keeps examples: `wage`, `deduction` and an optional `dependants` and `note` |
 | | `POST /tables/:id/drafts` | Copies a table and its examples, to correct it |
 | Managers | `POST /drafts/:id/examples/:example_id/approve` | Approves an example |
 | | `POST /drafts/:id/release` | Turns the draft into a table with the same id |
 | The admin | `GET`, `POST /staff`; `DELETE /staff/:id` | Adds (`name`, `password`, `role`) and disables a `specialist` or `manager` |
 
-A row that covers a wage that owes nothing deducts 0, which can take one more row. Another row may
+A row that covers a wage that owes nothing deducts 0 in that column, which can take more rows. A row may
 still deduct more than its lowest wages. The table and its notices then have a `warning` to deduct
 only the wage, which a lookup does by itself.
 
 **A table that an earlier build released may charge a wage that owes nothing.** It keeps its rows,
 pages, lookups and notices. To mend it, copy it (`POST /tables/:id/drafts`) and release the copy
 unchanged, which gives the new rows and an ordinary notice. Do that for each such table that's in
-force or still to come. One that already has 10,000 rows may need more error or fewer wages. Once a
-table has the new rows, an earlier build won't start on the data, so take a backup first.
+force or still to come. One that already has 10,000 rows may need more error or fewer wages.
 
 Lists of tables, notices and drafts take `limit`, and `from`, which is the previous page's `next`.
 Send an `Idempotency-Key` header to make a write safe to retry.
 
 ## What's proved
 **Rows**
-- Every whole-cent wage in a table's range is in exactly one row, whose deduction is within the
-  permitted error of the formula's.
-- The rows that are built for a preview or a release take nothing from a wage that owes nothing.
-- No table with fewer rows could do both. That the other rows deduct the middle of what their wages
-  owe is only tested.
-- The changes between two tables list each wage whose row's deduction differs, once, with the right
-  amounts, and no other wage.
+- Every whole-cent wage in a table's range is in exactly one row. The row has a deduction for each
+  column, which is within the permitted error of the formula's with that many dependants.
+- The rows that are built for a preview or a release take nothing from a wage that owes nothing, in
+  any column.
+- No table with fewer rows could do both in all its columns. That the other deductions are the middle
+  of what their row's wages owe is only tested.
+- One more dependant never means a larger deduction, in a row or in a lookup.
+- The changes between two tables list each wage and number of dependants whose row's deduction
+  differs, once, with the right amounts, and no other. They're in order of dependants and then of
+  wage, and neighbors with the same amounts are one change.
 
 **Releases,** for every route that writes
-- A released table has its draft's formula and examples, and every approved one agrees to the cent.
+- A released table has its draft's formula and examples, and every approved one agrees to the cent,
+  given its dependants.
 - A new table takes nothing from a wage that owes nothing.
 - A table is released for a payday after the bureau's today. Tables and notices never change afterward.
   Working out today's date in the bureau's time zone is only tested.
@@ -104,18 +148,18 @@ Send an `Idempotency-Key` header to make a write safe to retry.
 - The table in force on a payday is the one of that name and period with the latest payday up to
   then, and of several, the latest edition. A table is in force from its own payday until that of the
   one that's found to replace it, which is then in force.
-- A lookup uses the table in force, and gives an amount within the error, and never more than the
-  wage or the deduction cap. It gives 0 for a wage that owes nothing, unless the table is an older one
-  that charges such wages. A well-formed one is only refused if there's no such table, or the wage is
-  outside it.
-- A table's reply has its rows, and a notice's has the changes between its two tables. Each has a
-  `warning` just when a row of the (new) table could take more than the wage, and names the table
-  that replaces that one.
+- A lookup uses the table in force and the column for its dependants, and gives an amount within the
+  error, and never more than the wage or the deduction cap. It gives 0 for a wage that owes nothing,
+  unless the table is an older one that charges such wages. A well-formed one is only refused if
+  there's no such table, or the table has no such wage or column. Which error it gets is only tested.
+- A table's reply has its rows, and a notice's has the changes between its two tables, with their
+  dependants just when either table has the option. Each has a `warning` just when some column of the
+  (new) table could take more than the wage, and names the table that replaces that one.
 - A printed table has a line for each row, and a printed notice one for each change, with the figures
-  in the order of the headings. Whenever a row of the (new) table could take more than the wage, the
-  page carries the warning, unless it's a notice with no changes. Writing an amount's digits, lining
-  up the columns, the lines above them (such as when the table is replaced) and which tables a route
-  prints are only tested.
+  in the order of the headings. Whenever some column of the (new) table could take more than the wage,
+  the page carries the warning, unless it's a notice with no changes. Writing an amount's digits, lining
+  up the columns, the lines above them (such as which column to use, or when the table is replaced)
+  and which tables a route prints are only tested.
 - No reply or refusal about tables, notices or lookups depends on a draft, a worked example or who
   released a table. For `GET /tables`, that's proved of drafts and of each item, and the order and
   paging are only tested. The proof says nothing of timing or of how ids are made.
@@ -132,4 +176,4 @@ editions are numbered, and there are at most 10,000 drafts.
 **Also only tested:** that each route accepts those who may use it and refuses others, the JSON, and
 behavior under races, crashes and disk faults. Generated runs of releases are compared with a plain
 calendar, generated pages are read back, and the server is run with and without a secret example, and
-on tables that an earlier build saved.
+on tables, drafts and examples that earlier builds saved.
