@@ -1,31 +1,48 @@
 # Notes
 
 ## Open questions
-None.
+1. What should a lookup past the last column give when the shortcut is wrong? A formula caps the wage
+   before it takes off the allowances, so above a `wage_cap` the shortcut loses some or all of the
+   extra dependants' allowance. Take 10% of wages capped at 500.00, an error of 1.00, and 70.00 for up
+   to 2 dependants. A wage of 1,000.00 with 8 dependants owes nothing, but the shortcut takes about
+   36.00. It can also take too little, if the formula rounds up to the whole of the reduced wage. The
+   ticket doesn't mention this, so rules 2 and 3 win: just those lookups are refused, as they were,
+   and such a table's pages have one more line, which says when to ask us. Starting from the cap
+   would answer the first kind, but needs a different printed line from the ticket's.
+2. Should the printed words say more? "Deduct only the wage" means the wage that was paid, but a
+   clerk could read it as the reduced one. And nothing tells a clerk to stop when the paid wage is
+   above the table and the reduced one is in it, which a lookup refuses. The words are as they were given.
+3. Should a notice say that the shortcut has changed? It compares just the printed columns, as the
+   ticket says. So it can say "No deduction has changed" when a new allowance for dependants changes
+   only what's past the last column.
 
 ## Rules that must always hold
 1. Every whole-cent wage in a table's range is in exactly one row.
 2. In every column, a row's deduction is within the permitted error of the formula with that many
-   dependants, for every wage that it covers.
+   dependants, for every wage that it covers. So is a deduction past the last column, for the wage paid.
 3. In a preview or a new release, a row deducts 0 in each column in which one of its wages owes
    nothing. What counts is the formula's final, rounded result. A table that's already released keeps
-   its rows, even if they charge such a wage.
+   its rows, even if they charge such a wage. Past the last column, such a wage is never charged.
 4. No table with fewer rows would keep those three rules in all its columns.
 5. No table is released while an approved worked example disagrees with its formula, given the
    example's number of dependants.
 6. Only a manager releases a table, and only for a future payday. After that, it never changes.
-7. A correction lists every wage and number of dependants whose deduction changed, with the right
-   amounts, and no other.
-8. In any column, nobody is told to deduct more than the wage, or more than the formula's cap.
+7. A correction lists every wage and printed column whose deduction changed, with the right amounts,
+   and no other.
+8. In any column or past the last, nobody is told to deduct more than the wage that was paid, or more
+   than the formula's cap.
 9. Only a manager approves an example, removes an approved one, or deletes a draft that has one.
 10. On a payday, the table in force is the one with the latest payday up to then, and of several, the
     latest edition.
 11. Whenever the table in force changes from one day to the next, a notice compares those two. So
     does one for a release and the table that was until then in force on its payday.
 12. A printed page gives just its table's rows, or its notice's changes, and says from when another
-    table replaces those figures.
+    table replaces those figures. If that (new) table has the option for dependants, the page also
+    gives its shortcut for those past the last column.
 13. Drafts and examples are for staff alone, even once their table is released.
-14. At any wage in a table, one more dependant never means a larger deduction, on paper or in a lookup.
+14. At any wage in a table, one more dependant never means a larger deduction, on paper or in a lookup,
+    even past the last column.
+15. A clerk who follows the printed table gets the same deduction as a lookup.
 
 ## Other rules
 - A formula's amounts are for one pay period, and aren't scaled from a year. Each period has its own table.
@@ -36,7 +53,13 @@ None.
 - Rows are shared by the columns, and made from the lowest wage up, each as long as every column allows.
   A column that deducts 0 by rule 3 allows up to the last wage that owes no more than the permitted
   error. Each other column deducts the middle of what the row's wages owe in it, rounded down.
-- A lookup outside both the table's wages and its columns is refused for its wage.
+- A lookup whose paid wage is outside the table is refused for its wage, whatever its dependants, and
+  even if the reduced wage would be inside.
+- A lookup past the last column has `reduced_wage` even if an allowance of 0 leaves the wage as it was.
+- A page tells its reader to ask us about wages over the wage cap, with dependants past the last column,
+  if the table has such wages. If the formula takes the whole of a row's last wage in the last column,
+  that starts after the first such row's first wage, if that's lower. A lookup still answers those
+  for which the shortcut keeps rules 2 and 3. An allowance of 0 needs no such line.
 - A row's deduction is any whole number of cents, whatever the formula's rounding. Its error is
   measured from the formula's rounded result.
 - A name has only a-z, 0-9 and hyphens. Tables with the same name and period are numbered as editions.
