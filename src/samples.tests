@@ -51,6 +51,20 @@ pub fn with_dependants(definition: Definition, allowance: Cents, up_to: LastColu
 // README.md's table with columns.
 pub fn family_tax() -> Definition { with_dependants(income_tax(), 7_000, up_to: 2) }
 
+// Its wages go on past its wage cap, where the shortcut for more dependants can be far out.
+pub fn capped_levy(permitted_error: Cents = 100) -> Definition {
+  var levy = with_dependants(flat_tax(10, 0, 100_000, permitted_error), 7_000, up_to: 2)
+  levy.formula.wage_cap = 50_000
+  levy
+}
+
+// It rounds up to the whole of a small wage, so there the shortcut takes too little.
+pub fn rounded_levy() -> Definition {
+  var levy = with_dependants(flat_tax(10, 0, 5_000, permitted_error: 0), 10, up_to: 1)
+  levy.formula.rounding = Rounding { step: 100, mode: :up }
+  levy
+}
+
 pub type Small = Int where 0 <= it <= 120
 pub type Modest = Int where 0 <= it <= 40
 pub type Tiny = Int where 0 <= it <= 6

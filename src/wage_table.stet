@@ -272,25 +272,35 @@ pub fn WageTable.row_for(self, wage: Cents) -> read Row? {
   if row.from <= wage { row } else { none }
 }
 
-pub data Lookup { row: Row, deduction: Cents }
+// Past the last column, the row is the one for `reduced_wage`.
+pub data Lookup { row: Row, deduction: Cents, reduced_wage: Cents? = none }
 
-// Returns none if the table has no row for the wage, or no column for the dependants. A row near a
-// wage of 0 may deduct more than its lowest wages, which then lose only what was earned.
+// Returns none if the table has no row for the wage, or nothing that suits the dependants. A row
+// near a wage of 0 may deduct more than its lowest wages, which then lose only what was earned.
 pub fn WageTable.look_up(self, wage: Cents, dependants: Dependants) -> Lookup? {
-  claim if dependants <= (@definition.formula.dependants?.up_to else 0) {
-    result?.row == @row_for(wage)
+  spec last = @definition.formula.dependants?.up_to else 0
+  claim if dependants <= last {
+    result?.row == @row_for(wage) and result?.reduced_wage is none
+  } else if @definition.formula.dependants is some(option) and @row_for(wage) is not none {
+    spec reduced = max(wage - (dependants - option.up_to) * option.allowance, 0)
+    if @row_for(reduced) is some(row)
+        and suits(@definition, wage, dependants, min(row.deductions[last], wage)) {
+      result?.row == row and result?.reduced_wage == reduced
+    } else {
+      result is none
+    }
   } else {
     result is none
   }
 
   claim if result is some(found) {
     is_accurate(@definition, wage, dependants, found.deduction)
-      and found.deduction == min(found.row.deductions[dependants], wage)
+      and found.deduction == min(found.row.deductions[min(dependants, last)], wage)
   }
 
   claim if result is some(found) { found.deduction <= wage }
   claim if result is some(found) and @definition.formula.deduction_cap is some(cap) {
-    found.deduction <= found.row.deductions[dependants] <= cap
+    found.deduction <= found.row.deductions[min(dependants, last)] <= cap
   }
 
   claim if result is some(found) and spares_exempt(@definition, @rows) {
@@ -298,9 +308,33 @@ pub fn WageTable.look_up(self, wage: Cents, dependants: Dependants) -> Lookup? {
   }
 
   row = try @row_for(wage)
-  listed = try row.deductions.get(dependants)
+  listed = row.deductions.get(dependants) else return @look_past_last_column(wage, dependants)
   proof each_wage_is_within_the_error(self, row, wage, dependants)
   Lookup { row, deduction: min(listed, wage) }
+}
+
+// Whether a deduction is within the error, and takes nothing from a wage that owes nothing.
+spec fn suits(definition: Definition, wage: Int, dependants: Int, deduction: Int) -> Bool {
+  is_accurate(definition, wage, dependants, deduction)
+    and (deduction == 0 or definition.formula.due(wage, dependants) != 0)
+}
+
+// The trade's shortcut takes the extra dependants' allowance off the wage, and uses the last
+// column.
+fn WageTable.look_past_last_column(self, wage: Cents, dependants: Dependants) -> Lookup? {
+  require dependants > @definition.formula.last_column()
+
+  option = try @definition.formula.dependants
+  reduced_wage = max(wage - (dependants - option.up_to) * option.allowance, 0)
+  row = try @row_for(reduced_wage)
+  deduction = min(row.deductions[option.up_to], wage)
+
+  // The shortcut can be far out, since the formula caps a wage before it takes any allowance off,
+  // and may round up to more than the reduced wage.
+  owed = @definition.formula.deduction(wage, dependants)
+  if (deduction - owed).abs() > @definition.permitted_error { return none }
+  if owed == 0 and deduction > 0 { return none }
+  Lookup { row, deduction, reduced_wage }
 }
 
 pub proof fn one_more_dependant_never_deducts_more(
@@ -308,7 +342,7 @@ pub proof fn one_more_dependant_never_deducts_more(
   wage: Cents,
   dependants: Dependants,
 ) {
-  require dependants >= 1
+  require 1 <= dependants <= built.definition.formula.last_column()
   claim if built.look_up(wage, dependants) is some(more) {
     built.look_up(wage, dependants - 1) is some(fewer)
       and more.deduction <= fewer.deduction

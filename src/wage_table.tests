@@ -170,15 +170,37 @@ test "no wage that owes nothing is charged, by its row or by a lookup" (sketch: 
   }
 }
 
+// Takes one dependant's allowance off the wage at a time, and reads down the rows.
+fn plain_shortcut(built: WageTable, wage: Cents, dependants: Dependants) -> Lookup? {
+  option = try built.definition.formula.dependants
+  var reduced_wage = wage
+  for _ in option.up_to..dependants { reduced_wage -= min(option.allowance, reduced_wage) }
+  row = try built.rows.first_where(row => row.from <= reduced_wage <= row.to)
+  Lookup { row, deduction: min(try row.deductions.last(), wage), reduced_wage }
+}
+
+test "past the last column, a lookup is the shortcut's unless that's too far out" (sketch: Sketch) {
+  definition = sketch.definition()
+  built = samples.table_of(definition)
+  for wage in definition.wages.from..=definition.wages.to {
+    for dependants in column_count(definition)..100 {
+      expected = plain_shortcut(built, wage, dependants)
+      owed = definition.formula.deduction(wage, dependants)
+      leeway = if owed == 0 { 0 } else { definition.permitted_error }
+      is_close = expected is some(found) and owed - leeway <= found.deduction <= owed + leeway
+      expect built.look_up(wage, dependants) == if is_close { expected } else { none }
+    }
+  }
+}
+
 test "one more dependant never means a larger deduction, in a row or a lookup" (sketch: Sketch) {
   definition = sketch.definition()
   built = samples.table_of(definition)
   for row in built.rows { expect row.deductions.reversed().is_sorted() }
   for wage in definition.wages.from..=definition.wages.to {
-    taken = List
-      .filled_by(100, dependants => built.look_up(wage, dependants)?.deduction)
-      .filter_map(deduction => deduction)
-    expect taken.size == column_count(definition) and taken.reversed().is_sorted()
+    answers = List.filled_by(100, dependants => built.look_up(wage, dependants)?.deduction)
+    expect not answers[..column_count(definition)].has(none)
+    expect answers.filter_map(deduction => deduction).reversed().is_sorted()
   }
 }
 

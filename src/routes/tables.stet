@@ -112,7 +112,7 @@ pub data Question is http.Query {
   dependants: Dependants = 0,
 }
 
-pub data Answer is Json { table_id: Text, row: RowView, deduction: Cents }
+pub data Answer is Json { table_id: Text, reduced_wage: Cents?, row: RowView, deduction: Cents }
 
 pub fn Question.series(self) -> Series { Series { name: @name, period: @period } }
 
@@ -125,18 +125,20 @@ pub fn answer(state: State, question: Question) -> Answer {
     state.is_in_force(result.table_id, question.series(), question.payday)
       and state.releases.row(result.table_id) is some(released)
       and released.content.look_up(question.wage, question.dependants) is some(found)
+      and result.reduced_wage == found.reduced_wage
       and result.row == rows.view(found.row)
       and result.deduction == found.deduction
   }
 
-  // It's only refused if no table has begun, or the one in force has no such wage or column.
+  // It's only refused if no table has begun, or the one in force has no answer.
   claim if fails {
     (every id: Text { not state.has_begun(id, question.series(), question.payday) })
       or any id: Text {
         state.is_in_force(id, question.series(), question.payday)
-          and state.releases.row(id)?.content.definition is some(definition)
-          and not (definition.wages.from <= question.wage <= definition.wages.to
-            and question.dependants <= (definition.formula.dependants?.up_to else 0))
+          and state.releases.row(id)?.content is some(content)
+          and content.look_up(question.wage, question.dependants) is none
+          and not (content.definition.wages.from <= question.wage <= content.definition.wages.to
+            and question.dependants <= (content.definition.formula.dependants?.up_to else 0))
       }
   }
 
@@ -145,7 +147,12 @@ pub fn answer(state: State, question: Question) -> Answer {
   released = state.release(table_id)
   found = released.content.look_up(question.wage, question.dependants)
     else fail out_of_range(released.content, question.wage)
-  Answer { table_id, row: rows.view(found.row), deduction: found.deduction }
+  Answer {
+    table_id,
+    reduced_wage: found.reduced_wage,
+    row: rows.view(found.row),
+    deduction: found.deduction,
+  }
 }
 
 // Says why a lookup found nothing. If both are outside the table, the wage comes first.

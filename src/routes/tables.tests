@@ -1,6 +1,8 @@
 import server/scenarios { Reply, anonymous }
 import /src/definition { Definition }
-import /src/samples { family_tax, flat_tax, income_tax, tax, with_dependants }
+import /src/samples {
+  capped_levy, rounded_levy, family_tax, flat_tax, income_tax, tax, with_dependants,
+}
 import /src/scenes { manager, new_draft, publish, release_for, with_server }
 
 with scenarios
@@ -91,19 +93,99 @@ test "a lookup uses the column for its dependants" {
     expect ask("2027-04-02", 45_000).int_at("deduction") == 4_801
     for dependants, deduction in [4_801, 3_401, 2_001] {
       found = ask_with(45_000, "{dependants}")
-      expect found.int_at("deduction") == deduction
+      expect found.int_at("deduction") == deduction and not found.contains("reduced_wage")
       expect found.json_at("row") == `{"from":39003,"to":49007,"deductions":[4801,3401,2001]}`
-    }
-
-    for dependants in ["3", "99"] {
-      refused = ask_with(45_000, dependants)
-      expect refused.status() == 422 and refused.text_at("error") == "dependants_out_of_range"
     }
 
     for bad in ["-1", "100", "1.5", "two", ""] { expect ask_with(45_000, bad).status() == 400 }
     for dependants in ["1", "3"] {
       expect ask_with(60_001, dependants).text_at("error") == "wage_out_of_range"
     }
+  })
+}
+
+// An answer past the last column, as its reduced wage, its row's two ends and its deduction.
+fn shortcut(wage: Int, dependants: Int) -> List<Int> {
+  found = ask_with(wage, "{dependants}")
+  ["reduced_wage", "row.from", "row.to", "deduction"].map(field => found.int_at(field))
+}
+
+fn has_too_many_dependants(wage: Int, dependants: Int) -> Bool {
+  reply = ask_with(wage, "{dependants}")
+  reply.status() == 422 and reply.text_at("error") == "dependants_out_of_range"
+}
+
+test "past the last column, a lookup takes the allowance off the wage for each extra dependant" {
+  with_server(() => {
+    id = publish(manager("meg"), Definition { ..family_tax(), name: "tax" }, "2027-04-02")
+    expect shortcut(60_000, 3) == [53_000, 49_008, 54_506, 3_551]
+    expect shortcut(60_000, 4) == [46_000, 39_003, 49_007, 2_001]
+    expect shortcut(60_000, 5) == [39_000, 32_003, 39_002, 0]
+    expect ask_with(60_000, "2").body
+      == `{"table_id":"`
+        + id
+        + `","row":{"from":59509,"to":60000,"deductions":[9902,7102,5151]},"deduction":5151}`
+
+    expect shortcut(46_003, 3) == [39_003, 39_003, 49_007, 2_001]
+    expect shortcut(46_002, 3) == [39_002, 32_003, 39_002, 0]
+    expect shortcut(45_000, 3) == [38_000, 32_003, 39_002, 0]
+    for (wage, dependants) in [(5_000, 3), (45_000, 99), (60_000, 99)] {
+      expect shortcut(wage, dependants) == [0, 0, 25_002, 0]
+    }
+  })
+}
+
+test "the paid wage and the reduced one both have to be in the table" {
+  with_server(() => {
+    upper = with_dependants(income_tax(40_000, 60_000), 7_000, up_to: 2)
+    _ = publish(manager("meg"), Definition { ..upper, name: "tax" }, "2027-04-02")
+    expect shortcut(47_000, 3) == [40_000, 40_000, 50_001, 2_200]
+    expect ask_with(47_000, "3").json_at("row.deductions") == "[5000,3600,2200]"
+    expect has_too_many_dependants(46_999, 3) and has_too_many_dependants(60_000, 99)
+    for wage in [39_999, 60_001] {
+      expect ask_with(wage, "3").text_at("error") == "wage_out_of_range"
+    }
+  })
+}
+
+test "past the last column, a deduction stops at the wage that was paid" {
+  with_server(() => {
+    steep = with_dependants(flat_tax(100, 0, 500, permitted_error: 100), 10, up_to: 1)
+    id = publish(manager("meg"), steep, "2027-04-02")
+    expect anonymous().get("/tables/{id}").json_at("rows")
+      == `[{"from":0,"to":100,"deductions":[0,0]},{"from":101,"to":301,"deductions":[201,191]},`
+        + `{"from":302,"to":500,"deductions":[401,391]}]`
+    expect shortcut(300, 2) == [290, 101, 301, 191]
+    expect shortcut(120, 2) == [110, 101, 301, 120]
+  })
+}
+
+test "over a wage cap, a lookup is refused just when the shortcut is outside the error" {
+  with_server(() => {
+    _ = publish(manager("meg"), capped_levy(), "2027-04-02")
+    expect shortcut(50_000, 3)[0] == 43_000 and shortcut(50_001, 3)[0] == 43_001
+    expect shortcut(100_000, 99)[3] == 0
+
+    // These owe 2,900 and 0, and the shortcut would take about 3,600 from each.
+    expect has_too_many_dependants(100_000, 3) and has_too_many_dependants(100_000, 8)
+  })
+}
+
+test "the shortcut never charges a wage that owes nothing, even within the error" {
+  with_server(() => {
+    _ = publish(manager("meg"), capped_levy(permitted_error: 3_500), "2027-04-02")
+
+    // These owe 100 and 0, and both are reduced to a wage in the same row.
+    expect shortcut(100_000, 7) == [65_000, 35_005, 100_000, 2_850]
+    expect has_too_many_dependants(100_000, 8)
+  })
+}
+
+test "a lookup is refused if rounding up leaves the shortcut outside the error" {
+  with_server(() => {
+    _ = publish(manager("meg"), rounded_levy(), "2027-04-02")
+    expect has_too_many_dependants(60, 2)  // It owes 60, and the shortcut would take 50.
+    expect shortcut(500, 2)[3] == 100
   })
 }
 
