@@ -9,7 +9,7 @@ import ./printing { notice_page, table_page }
 import ./release { Order, Release }
 import ./samples { Sketch, date, flat_tax, table_of, tax }
 import ./scenes { manager, publish, with_server }
-import ./wage_table { Row }
+import ./wage_table { Row, WageTable }
 
 // Reads an amount such as "1,234.50", and insists on just that spelling.
 fn read_cents(text: Str) -> Int {
@@ -81,6 +81,19 @@ fn warns(page: Str) -> Bool {
   page.lines().has("If a deduction is more than the wage, deduct only the wage.")
 }
 
+data Shortcut { over: Int, take_off: Int, column: Int }
+
+fn read_shortcut(page: Str) -> Shortcut? {
+  line = try page.lines().first_where(line => line.starts_with("For each dependant"))
+  (over, rest) = line.trim_prefix("For each dependant over ").cut_text(", take ")
+  (take_off, column) = (rest else "").cut_text(" off the wage (stop at 0.00), and use column ")
+  Shortcut {
+    over: over.to_int() else panic("that isn't a number"),
+    take_off: read_cents(take_off),
+    column: column?.strip_suffix(".")?.to_int() else panic("that isn't a column"),
+  }
+}
+
 fn listed(rows: [Row], wage: Int, dependants: Int) -> Int? {
   rows
     .first_where(row => row.from <= wage <= row.to)?.deductions
@@ -106,6 +119,24 @@ fn check_table_page(page: Str, definition: Definition) {
       }
     }
   }
+
+  expect (read_shortcut(page) is not none) == has_columns(page)
+  if read_shortcut(page) is some(shortcut) { check_shortcut(page, shortcut, content) }
+}
+
+// The same goes past the last column, at each wage that's reduced to either end of a row.
+fn check_shortcut(page: Str, shortcut: Shortcut, content: WageTable) {
+  (rows, is_warned) = (read_rows(page), warns(page))
+  ends = rows.flat_map(row => [Int(row.from), Int(row.to)])
+  for dependants in [shortcut.over + 1, shortcut.over + 2, shortcut.over + 7, 99] {
+    taken_off = (dependants - shortcut.over) * shortcut.take_off
+    for wage in ends + ends.map(end => end + taken_off) {
+      if listed(rows, wage, 0) is none { continue }
+      taken = listed(rows, max(wage - taken_off, 0), shortcut.column)
+        .map(deduction => if is_warned { min(deduction, wage) } else { deduction })
+      if content.look_up(wage, dependants) is some(found) { expect taken == found.deduction }
+    }
+  }
 }
 
 // The notice, penciled into the old page, has to give the new one.
@@ -113,6 +144,7 @@ fn check_notice_page(page: Str, old_page: Str, new_page: Str) {
   amendments = read_amendments(page, has_columns(old_page) or has_columns(new_page))
   (before, after) = (read_rows(old_page), read_rows(new_page))
   expect warns(page) == (warns(new_page) and not amendments.is_empty())
+  expect read_shortcut(page) == read_shortcut(new_page)
 
   // All three pages say the same of each wage from one of these up to the next.
   edges = (before + after).flat_map(row => [Int(row.from), row.to + 1])

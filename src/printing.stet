@@ -1,7 +1,7 @@
 // Lays out tables and notices as plain text, for clients who keep them on paper.
 import unicode
 import ./changes { Change }
-import ./formula { Dependants }
+import ./formula { DependantAllowance, Dependants }
 import ./money { Cents }
 import ./notice { Notice }
 import ./release { Release }
@@ -43,6 +43,17 @@ fn replacement_line(replacement: Frozen<Release>?) -> Text {
   "From {successor.payday}, this is replaced by edition {successor.edition}.\n"
 }
 
+// For those who read the rows, this stands in for what WageTable.look_up does past the last column.
+fn shortcut_lines(content: WageTable) -> Text {
+  option = content.definition.formula.dependants else return ""
+  shortcut_line(option)
+}
+
+fn shortcut_line(option: DependantAllowance) -> Text {
+  "For each dependant over {option.up_to}, take {amount(option.allowance)} off the wage "
+    + "(stop at 0.00), and use column {option.up_to}.\n"
+}
+
 pub fn table_page(released: Release, replacement: Frozen<Release>?) -> Text {
   claim result.ends_with(columns(row_lines(released.content)))
   claim if could_take_too_much(released.content) { result.contains(warning) }
@@ -56,6 +67,7 @@ pub fn table_page(released: Release, replacement: Frozen<Release>?) -> Text {
     heading.add("Use the column for the employee's number of dependants.\n")
   }
 
+  heading.add(shortcut_lines(released.content))
   page(heading, released.content, columns(row_lines(released.content)))
 }
 
@@ -83,6 +95,7 @@ pub fn notice_page(
   heading.add("This replaces edition {before.edition} for paydays from {after.payday}.\n")
   heading.add(replacement_line(replacement))
   if not notice.reason.is_blank() { heading.add("{notice.reason}\n") }
+  heading.add(shortcut_lines(after.content))
 
   found = changes.between(before.content, after.content)
   if found.is_empty() { return "{heading}{no_change}" }

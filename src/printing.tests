@@ -1,8 +1,9 @@
+import json
 import server/scenarios { anonymous }
 import ./definition { Definition }
 import ./money { WageRange }
-import ./samples { family_tax, tax }
-import ./scenes { manager, new_draft, publish, with_server }
+import ./samples { family_tax, income_tax, tax, with_dependants }
+import ./scenes { manager, new_draft, publish, release_for, with_server }
 
 expect [0, 5, -5, 123_456_789].map(amount) == ["0.00", "0.05", "-0.05", "1,234,567.89"]
 
@@ -62,6 +63,7 @@ test "a table is printed with a column for each number of dependants" with scena
       For paydays from 2027-04-02.
       Each deduction is within 10.00 of the formula's.
       Use the column for the employee's number of dependants.
+      For each dependant over 2, take 70.00 off the wage (stop at 0.00), and use column 2.
 
       Wage from  Wage to      0      1      2
            0.00   250.02   0.00   0.00   0.00
@@ -73,6 +75,47 @@ test "a table is printed with a column for each number of dependants" with scena
          595.09   600.00  99.02  71.02  51.51
 
       """
+  })
+}
+
+test "a notice gives its new table's shortcut, and compares just the printed columns"
+    with scenarios {
+  with_server(() => {
+    meg = manager("meg")
+    first = publish(meg, family_tax(), "2027-04-02")
+    second = meg.post("/tables/{first}/drafts", "").text_at("id")
+    _ = meg.put("/drafts/{second}", json.encode(with_dependants(income_tax(), 7_500, up_to: 3)))
+    expect release_for(meg, second, "2027-04-09", revision: 2).status() == 201
+
+    line = "For each dependant over 3, take 75.00 off the wage (stop at 0.00), and use column 3."
+    expect anonymous().get("/tables/{second}/print").body.lines().has(line)
+    notice = latest_notice()
+    expect notice.lines()[2] == line and notice.count("For each dependant") == 1
+
+    changed = notice.lines().map(text => text.trim())
+    added = changed.filter(text => text.starts_with("3 "))
+    expect added.size == 4 and added.all(text => text.ends_with("added"))
+    expect not changed.any(text => text.starts_with("4 "))
+
+    question = "/lookup?name=income-tax&period=weekly&wage=60000&dependants=4"
+    found = anonymous().get("{question}&payday=2027-04-09")
+    expect found.int_at("reduced_wage") == 52_500 and found.int_at("deduction") == 1_626
+    expect anonymous().get("{question}&payday=2027-04-08").int_at("deduction") == 2_001
+
+    third = meg.post("/tables/{second}/drafts", "").text_at("id")
+    expect release_for(meg, third, "2027-04-16").status() == 201
+    expect latest_notice() == """
+      Correction issued 2027-03-01: income-tax, weekly pay, edition 3
+      This replaces edition 2 for paydays from 2027-04-16.
+      {line}
+
+      No deduction has changed.
+
+      """
+
+    plain = publish(meg, income_tax(), "2027-04-23")
+    expect not latest_notice().contains("For each dependant")
+    expect not anonymous().get("/tables/{plain}/print").contains("dependant")
   })
 }
 

@@ -46,7 +46,7 @@ data WideChange is Json {
 }
 
 data WideNotice is Json { changes: List<WideChange> }
-data WideAnswer is Json { deduction: Int }
+data WideAnswer is Json { reduced_wage: Int?, deduction: Int }
 
 // This has 11 columns. Its rates fall, so each column in turn cuts a row shorter, which is slowest.
 fn widest_definition(permitted_error: Int) -> Text {
@@ -90,7 +90,7 @@ fn check_widest(api: web.Client, first: Str, second: Str) {
   (before, after) =
     (api.get_json<WideTable>("/tables/{first}"), api.get_json<WideTable>("/tables/{second}"))
   if before.rows.size != 10_000 { panic("the wide table has {before.rows.size} rows") }
-  if api.get("/tables/{first}/print").text().lines().size != 10_008 {
+  if api.get("/tables/{first}/print").text().lines().size != 10_009 {
     panic("the wide page is cut short")
   }
 
@@ -112,7 +112,7 @@ fn check_widest(api: web.Client, first: Str, second: Str) {
     panic("the wide notice is wrong")
   }
 
-  if api.request("{path}/print", large).text().lines().size != expected.size + 6 {
+  if api.request("{path}/print", large).text().lines().size != expected.size + 7 {
     panic("the wide notice is cut short")
   }
 
@@ -120,6 +120,15 @@ fn check_widest(api: web.Client, first: Str, second: Str) {
     "/lookup?name=wide&period=yearly&payday=9999-12-31&wage={highest_wage}&dependants=10"
   if api.get_json<WideAnswer>(question).deduction != listed(after.rows, highest_wage, 10) {
     panic("the wide lookup is wrong")
+  }
+
+  for dependants in [11, 99] {
+    past: Url = "/lookup?name=wide&period=yearly&payday=9999-12-31&wage={highest_wage}&dependants={dependants}"
+    reduced_wage = max(highest_wage - (dependants - 10) * (highest_wage / 50), 0)
+    deduction = listed(after.rows, reduced_wage, 10)
+    if api.get_json<WideAnswer>(past) != WideAnswer { reduced_wage, deduction } {
+      panic("the lookup past the last column is wrong")
+    }
   }
 }
 
