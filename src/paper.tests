@@ -7,7 +7,9 @@ import ./money { Cents, WageRange, max_cents }
 import ./notice { Notice }
 import ./printing { notice_page, table_page }
 import ./release { Order, Release }
-import ./samples { Sketch, date, flat_tax, table_of, tax }
+import ./samples {
+  Sketch, capped_levy, date, family_tax, flat_tax, rounded_levy, table_of, tax, with_dependants,
+}
 import ./scenes { manager, publish, with_server }
 import ./wage_table { Row, WageTable }
 
@@ -81,16 +83,18 @@ fn warns(page: Str) -> Bool {
   page.lines().has("If a deduction is more than the wage, deduct only the wage.")
 }
 
-data Shortcut { over: Int, take_off: Int, column: Int }
+data Shortcut { over: Int, take_off: Int, column: Int, ask_above: Int? }
 
 fn read_shortcut(page: Str) -> Shortcut? {
   line = try page.lines().first_where(line => line.starts_with("For each dependant"))
   (over, rest) = line.trim_prefix("For each dependant over ").cut_text(", take ")
   (take_off, column) = (rest else "").cut_text(" off the wage (stop at 0.00), and use column ")
+  limit = page.cut_text("\nIf the wage paid is over ").1
   Shortcut {
     over: over.to_int() else panic("that isn't a number"),
     take_off: read_cents(take_off),
     column: column?.strip_suffix(".")?.to_int() else panic("that isn't a column"),
+    ask_above: limit.map(text => read_cents(text.cut_text(", with more than {over} dependant").0)),
   }
 }
 
@@ -124,17 +128,19 @@ fn check_table_page(page: Str, definition: Definition) {
   if read_shortcut(page) is some(shortcut) { check_shortcut(page, shortcut, content) }
 }
 
-// The same goes past the last column, at each wage that's reduced to either end of a row.
+// The same goes past the last column, at each wage that's reduced to either end of a row. Unless
+// the page says to ask, a lookup answers whenever the reader finds a row.
 fn check_shortcut(page: Str, shortcut: Shortcut, content: WageTable) {
   (rows, is_warned) = (read_rows(page), warns(page))
   ends = rows.flat_map(row => [Int(row.from), Int(row.to)])
   for dependants in [shortcut.over + 1, shortcut.over + 2, shortcut.over + 7, 99] {
     taken_off = (dependants - shortcut.over) * shortcut.take_off
-    for wage in ends + ends.map(end => end + taken_off) {
+    for wage in ends + ends.map(end => end + taken_off) + [shortcut.ask_above else 0] {
       if listed(rows, wage, 0) is none { continue }
       taken = listed(rows, max(wage - taken_off, 0), shortcut.column)
         .map(deduction => if is_warned { min(deduction, wage) } else { deduction })
-      if content.look_up(wage, dependants) is some(found) { expect taken == found.deduction }
+      answer = content.look_up(wage, dependants).map(found => Int(found.deduction))
+      expect answer == taken or (answer is none and wage > (shortcut.ask_above else max_cents))
     }
   }
 }
@@ -227,6 +233,30 @@ test "the warning is there if only a later row needs it" {
   page = table_page(released(definition), none)
   expect read_rows(page)[0].deductions == [0] and warns(page)
   check_pages(tax(), definition)
+}
+
+fn asks_above(definition: Definition) -> Int? {
+  check_pages(tax(), definition)
+  read_shortcut(table_page(released(definition), none))?.ask_above
+}
+
+test "a page says to ask about wages over the wage cap, if its table has any" {
+  expect table_page(released(capped_levy()), none).lines()[4..6] == [
+    "For each dependant over 2, take 70.00 off the wage (stop at 0.00), and use column 2.",
+    "If the wage paid is over 500.00, with more than 2 dependants, ask us instead.",
+  ]
+
+  expect asks_above(capped_levy()) == 50_000
+  expect asks_above(Definition { ..capped_levy(), wages: WageRange { from: 0, to: 50_000 } })
+    is none
+  expect asks_above(with_dependants(capped_levy(), 0, up_to: 2)) is none
+  expect asks_above(family_tax()) is none
+}
+
+test "a page says to ask if its formula rounds up to a whole wage in the last column" {
+  expect asks_above(rounded_levy()) == 11
+  expect asks_above(with_dependants(rounded_levy(), 100, up_to: 1)) is none
+  expect asks_above(with_dependants(flat_tax(100, 0, 500, 100), 10, up_to: 1)) is none
 }
 
 test "the server prints the pages of the right tables" with scenarios {

@@ -46,12 +46,20 @@ fn replacement_line(replacement: Frozen<Release>?) -> Text {
 // For those who read the rows, this stands in for what WageTable.look_up does past the last column.
 fn shortcut_lines(content: WageTable) -> Text {
   option = content.definition.formula.dependants else return ""
-  shortcut_line(option)
+  limit = content.shortcut_limit()
+  if limit == content.definition.wages.to { return shortcut_line(option) }
+  shortcut_line(option) + limit_line(option, limit)
 }
 
 fn shortcut_line(option: DependantAllowance) -> Text {
   "For each dependant over {option.up_to}, take {amount(option.allowance)} off the wage "
     + "(stop at 0.00), and use column {option.up_to}.\n"
+}
+
+// A lookup can tell when the shortcut is too far from the formula, but a reader can't.
+fn limit_line(option: DependantAllowance, limit: Cents) -> Text {
+  most = option.up_to.with_noun("dependant")
+  "If the wage paid is over {amount(limit)}, with more than {most}, ask us instead.\n"
 }
 
 pub fn table_page(released: Release, replacement: Frozen<Release>?) -> Text {

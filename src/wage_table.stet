@@ -337,6 +337,21 @@ fn WageTable.look_past_last_column(self, wage: Cents, dependants: Dependants) ->
   Lookup { row, deduction, reduced_wage }
 }
 
+// Returns a wage up to which the shortcut is never too far out. That's the table's last wage,
+// unless the wage cap is lower, or the formula takes the whole of a row's last wage in the last
+// column.
+pub fn WageTable.shortcut_limit(self) -> Cents {
+  option = @definition.formula.dependants else return @definition.wages.to
+  if option.allowance == 0 { return @definition.wages.to }
+
+  limit = min(@definition.formula.wage_cap else @definition.wages.to, @definition.wages.to)
+  taken_whole = @rows.first_where(row => {
+    row.to > 0 and @definition.formula.deduction(row.to, option.up_to) == row.to
+  })
+
+  min(taken_whole?.from else limit, limit)
+}
+
 pub proof fn one_more_dependant_never_deducts_more(
   built: WageTable,
   wage: Cents,
