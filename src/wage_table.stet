@@ -48,11 +48,14 @@ pub spec fn spans(rows: [Row], wages: WageRange) -> Bool {
   rows.size > 0 and is_unbroken(rows, wages) and rows[rows.size - 1].to == wages.to
 }
 
-// Each deduction is also no more than the last wage owes, which keeps it under any cap.
+// Each deduction is also between what the first and the last wage owe. That keeps it under any cap,
+// and keeps a column from falling from one row to the next.
 spec fn ends_are_accurate(definition: Definition, row: Row) -> Bool {
   row.deductions.size == definition.formula.last_column() + 1
     and every dependants, deduction in row.deductions {
-      deduction - definition.formula.deduction(row.from, dependants) <= definition.permitted_error
+      0
+          <= deduction - definition.formula.deduction(row.from, dependants)
+          <= definition.permitted_error
         and 0
           <= definition.formula.deduction(row.to, dependants) - deduction
           <= definition.permitted_error
@@ -362,6 +365,31 @@ pub proof fn one_more_dependant_never_deducts_more(
     built.look_up(wage, dependants - 1) is some(fewer)
       and more.deduction <= fewer.deduction
       and more.row.deductions[dependants] <= fewer.row.deductions[dependants - 1]
+  }
+}
+
+// This compares any two answers, in the columns or past them, even if one in between is refused.
+pub proof fn more_dependants_never_deduct_more(
+  built: WageTable,
+  wage: Cents,
+  fewer: Dependants,
+  more: Dependants,
+) {
+  require fewer <= more
+  claim if built.look_up(wage, fewer) is some(first) and built.look_up(wage, more) is some(second) {
+    second.deduction <= first.deduction
+  }
+
+  if built.look_up(wage, fewer) is some(first) and built.look_up(wage, more) is some(second) {
+    spec last = built.definition.formula.last_column()
+    prove (second.reduced_wage else wage) <= (first.reduced_wage else wage)
+    column_never_falls(
+      built,
+      second.reduced_wage else wage,
+      first.reduced_wage else wage,
+      min(more, last),
+    )
+    later_column_is_no_higher(first.row.deductions, min(fewer, last), min(more, last))
   }
 }
 

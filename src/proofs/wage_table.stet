@@ -30,6 +30,28 @@ proof fn first_wage_owes_least(definition: Definition, rows: [Row]) {
   }
 }
 
+proof fn column_never_falls(built: WageTable, lower: Cents, higher: Cents, column: Dependants) {
+  require lower <= higher, column <= built.definition.formula.last_column()
+  claim if built.row_for(lower) is some(first) and built.row_for(higher) is some(second) {
+    first.deductions[column] <= second.deductions[column]
+  }
+
+  rows_are_in_order(built.rows, built.definition.wages, built.rows.size)
+  if built.row_for(lower) is some(first)
+      and built.row_for(higher) is some(second)
+      and first.to < higher {
+    prove first.to < second.from
+    formula.higher_wage_never_owes_less(built.definition.formula, first.to, second.from, column)
+  }
+}
+
+proof fn later_column_is_no_higher(deductions: [Cents], earlier: Int, later: Int) {
+  require never_rises(deductions), 0 <= earlier <= later < deductions.size
+  claim deductions[later] <= deductions[earlier]
+
+  if earlier < later { later_column_is_no_higher(deductions, earlier, later - 1) }
+}
+
 proof fn count_in_first_rows(rows: [Row], wages: WageRange, wage: Cents, size: Int) {
   require is_unbroken(rows, wages), 1 <= size <= rows.size
   claim rows[..size].count(row => row.from <= wage <= row.to)
