@@ -160,6 +160,39 @@ pub proof fn more_dependants_never_owe_more(formula: Formula, wage: Int, fewer: 
   rounding_keeps_order(formula.rounding, charge(formula.rates, low), charge(formula.rates, high))
 }
 
+// Up to the wage cap, taking the extra dependants' allowance off the wage leaves the same pay to
+// charge. So the two results only differ if the reduced one stops at its wage.
+pub proof fn reduced_wage_owes_alike(
+  formula: Formula,
+  option: DependantAllowance,
+  wage: Int,
+  dependants: Int,
+  reduced: Int,
+  higher: Int,
+) {
+  require formula.dependants == option, dependants >= option.up_to
+  require 0 <= wage <= (formula.wage_cap else wage) or (wage >= 0 and option.allowance == 0)
+  require reduced == max(wage - (dependants - option.up_to) * option.allowance, 0),
+    reduced <= higher
+  claim formula.due(reduced, option.up_to) <= formula.due(wage, dependants)
+  claim if formula.due(higher, option.up_to) < higher or higher == 0 or reduced == wage {
+    formula.due(wage, dependants) <= formula.due(higher, option.up_to)
+  }
+
+  spec less = formula.chargeable(reduced, option.up_to)
+  spec more = formula.chargeable(higher, option.up_to)
+  prove formula.chargeable(wage, dependants) == less
+  nothing_is_charged_on_nothing(formula.rates)
+  charge_never_falls(formula.rates, less, more)
+  rounding_keeps_order(formula.rounding, charge(formula.rates, less), charge(formula.rates, more))
+}
+
+proof fn nothing_is_charged_on_nothing(rates: [Rate]) {
+  claim charge(rates, 0) == 0
+
+  if rates.size > 0 { nothing_is_charged_on_nothing(rates[..rates.size - 1]) }
+}
+
 proof fn charge_never_falls(rates: [Rate], less: Int, more: Int) {
   require less <= more
   claim charge(rates, less) <= charge(rates, more)

@@ -45,6 +45,13 @@ fn replacement_line(replacement: Frozen<Release>?) -> Text {
 
 // For those who read the rows, this stands in for what WageTable.look_up does past the last column.
 fn shortcut_lines(content: WageTable) -> Text {
+  claim match content.definition.formula.dependants {
+    none => result == ""
+    some(option) => result.starts_with(shortcut_line(option))
+      and (content.shortcut_limit() >= content.definition.wages.to
+        or result.ends_with(limit_line(option, content.shortcut_limit())))
+  }
+
   option = content.definition.formula.dependants else return ""
   limit = content.shortcut_limit()
   if limit == content.definition.wages.to { return shortcut_line(option) }
@@ -62,7 +69,37 @@ fn limit_line(option: DependantAllowance, limit: Cents) -> Text {
   "If the wage paid is over {amount(limit)}, with more than {most}, ask us instead.\n"
 }
 
+// What a clerk deducts by following a table's page: its rows, its shortcut and its warning.
+spec fn by_hand(content: WageTable, wage: Cents, dependants: Dependants) -> Cents? {
+  figure = try if content.definition.formula.dependants is some(option)
+      and dependants > option.up_to {
+    taken_off = (dependants - option.up_to) * option.allowance
+    changes.listed(content, if taken_off > wage { 0 } else { wage - taken_off }, option.up_to)
+  } else {
+    changes.listed(content, wage, dependants)
+  }
+
+  if could_take_too_much(content) and figure > wage { wage } else { figure }
+}
+
+pub proof fn clerk_agrees_with_lookup(content: WageTable, wage: Cents, dependants: Dependants) {
+  claim if content.look_up(wage, dependants) is some(found) {
+    by_hand(content, wage, dependants) == found.deduction
+  }
+
+  // A lookup answers whenever the clerk does, unless the page says to ask.
+  claim if content.spares_exempt_wages()
+      and content.definition.wages.from <= wage <= content.shortcut_limit() {
+    by_hand(content, wage, dependants) == content.look_up(wage, dependants)?.deduction
+  }
+
+  if content.spares_exempt_wages() and wage <= content.shortcut_limit() {
+    wage_table.shortcut_suits_up_to_its_limit(content, wage, dependants)
+  }
+}
+
 pub fn table_page(released: Release, replacement: Frozen<Release>?) -> Text {
+  claim result.contains(shortcut_lines(released.content))
   claim result.ends_with(columns(row_lines(released.content)))
   claim if could_take_too_much(released.content) { result.contains(warning) }
 
@@ -86,6 +123,7 @@ pub fn notice_page(
   after: Release,
   replacement: Frozen<Release>?,
 ) -> Text {
+  claim result.contains(shortcut_lines(after.content))
   claim if changes.between(before.content, after.content).is_empty() {
     result.ends_with(no_change)
   } else {
@@ -115,7 +153,7 @@ const no_change = "\nNo deduction has changed.\n"
 
 // The figures are those that a client will deduct from `content`.
 fn page(heading: Str, content: WageTable, figures: Str) -> Text {
-  claim result.ends_with(figures)
+  claim result.starts_with(heading) and result.ends_with(figures)
   claim if could_take_too_much(content) { result.contains(warning) }
 
   text = low_wage_warning(content) else return "{heading}\n{figures}"

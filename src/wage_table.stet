@@ -344,6 +344,16 @@ fn WageTable.look_past_last_column(self, wage: Cents, dependants: Dependants) ->
 // unless the wage cap is lower, or the formula takes the whole of a row's last wage in the last
 // column.
 pub fn WageTable.shortcut_limit(self) -> Cents {
+  claim result <= @definition.wages.to
+
+  // Most tables have neither, and then it holds for all their wages.
+  claim if (@definition.formula.wage_cap else money.max_cents) >= @definition.wages.to
+      and every row in @rows {
+        row.to == 0 or @definition.formula.due(row.to, @definition.formula.last_column()) < row.to
+      } {
+    result == @definition.wages.to
+  }
+
   option = @definition.formula.dependants else return @definition.wages.to
   if option.allowance == 0 { return @definition.wages.to }
 
@@ -390,6 +400,28 @@ pub proof fn more_dependants_never_deduct_more(
       min(more, last),
     )
     later_column_is_no_higher(first.row.deductions, min(fewer, last), min(more, last))
+  }
+}
+
+// So up to that limit, a lookup is never refused for being too far out.
+pub proof fn shortcut_suits_up_to_its_limit(built: WageTable, wage: Cents, dependants: Dependants) {
+  require spares_exempt(built.definition, built.rows), wage <= built.shortcut_limit()
+  claim if built.definition.formula.dependants is some(option)
+      and dependants > option.up_to
+      and built.row_for(max(wage - (dependants - option.up_to) * option.allowance, 0))
+        is some(row) {
+    suits(built.definition, wage, dependants, min(row.deductions[option.up_to], wage))
+  }
+
+  if built.definition.formula.dependants is some(option) and dependants > option.up_to {
+    spec reduced = max(wage - (dependants - option.up_to) * option.allowance, 0)
+    if built.row_for(reduced) is some(row) {
+      rows_are_in_order(built.rows, built.definition.wages, built.rows.size)
+      each_wage_is_within_the_error(built, row, reduced, option.up_to)
+      formula.reduced_wage_owes_alike(
+        built.definition.formula, option, wage, dependants, reduced, row.to,
+      )
+    }
   }
 }
 
