@@ -177,9 +177,6 @@ fn longest_row(definition: Definition, from: Cents) -> Row {
   var deductions = List<Cents>()
   for dependants in 0..columns {
     invariant deductions.size == dependants
-    invariant every done, deduction in deductions {
-      deduction == deduction_for(definition, done, from, to)
-    }
 
     deductions.push(deduction_for(definition, dependants, from, to))
   }
@@ -392,7 +389,6 @@ pub proof fn more_dependants_never_deduct_more(
 
   if built.look_up(wage, fewer) is some(first) and built.look_up(wage, more) is some(second) {
     spec last = built.definition.formula.last_column()
-    prove (second.reduced_wage else wage) <= (first.reduced_wage else wage)
     column_never_falls(
       built,
       second.reduced_wage else wage,

@@ -40,7 +40,6 @@ proof fn column_never_falls(built: WageTable, lower: Cents, higher: Cents, colum
   if built.row_for(lower) is some(first)
       and built.row_for(higher) is some(second)
       and first.to < higher {
-    prove first.to < second.from
     formula.higher_wage_never_owes_less(built.definition.formula, first.to, second.from, column)
   }
 }
