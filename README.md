@@ -69,6 +69,7 @@ income-tax, weekly pay, edition 3
 For paydays from 2040-02-03.
 Each deduction is within 10.00 of the formula's.
 Use the column for the employee's number of dependants.
+For each dependant over 2, take 70.00 off the wage (stop at 0.00), and use column 2.
 
 Wage from  Wage to      0      1      2
      0.00   250.02   0.00   0.00   0.00
@@ -82,14 +83,35 @@ Wage from  Wage to      0      1      2
 ```
 
 Such a row has `deductions`, from 0 dependants up, in place of `deduction`. An example or a lookup
-takes `dependants` from 0 (the default) to 99. A lookup gets 422 `dependants_out_of_range` if the
-table in force has no such column, and a table without the option has just the one for 0. If either
-of a notice's tables has the option, each change has `dependants`, and a column that only one of
-them has is listed as added or removed.
+takes `dependants` from 0 (the default) to 99. A table without the option has just the column for 0,
+and a lookup in it with any dependants gets 422 `dependants_out_of_range`. If either of a notice's
+tables has the option, each change has `dependants`, and a column that only one of them has is listed
+as added or removed.
 
-**Take a backup before you first start this build on older data.** That data reads as it did. But
-rows are saved in a new form, even without the option, so once this build has saved a table, an
-earlier one won't start on the data.
+**Take a backup before you first start this build on data from before there were columns.** That data
+reads as it did. But rows are saved in a new form, even without the option, so once this build has
+saved a table, a build without columns won't start on the data.
+
+### More dependants than the last column
+A lookup then uses the shortcut that's printed on the table, and on a notice of which it's the new
+table. It takes the allowance off the wage for each dependant over `up_to`, stopping at 0, and uses the
+last column of that `reduced_wage`'s row. The deduction stops at the wage that was paid.
+
+```sh
+curl -s "$api/lookup?name=income-tax&period=weekly&payday=2040-02-03&wage=60000&dependants=3"
+```
+```text
+{"table_id":"…","reduced_wage":53000,"row":{"from":49008,"to":54506,"deductions":[6802,4951,3551]},"deduction":3551}
+```
+
+A paid wage outside the table gets 422 `wage_out_of_range`, and a reduced one 422
+`dependants_out_of_range`. A notice's changes compare just the printed columns.
+
+**The shortcut doesn't suit every formula.** It can take too much from a wage over the `wage_cap`, and
+too little if the formula rounds up to the whole reduced wage. Where that's outside the permitted
+error, or charges a wage that owes nothing, a lookup gets 422 `dependants_out_of_range`. If a table may
+have such wages, its pages have one more line, such as "If the wage paid is over 500.00, with more than
+2 dependants, ask us instead."
 
 ### Routes
 | Who | Route | What it does |
@@ -126,8 +148,8 @@ Send an `Idempotency-Key` header to make a write safe to retry.
   any column.
 - No table with fewer rows could do both in all its columns. That the other deductions are the middle
   of what their row's wages owe is only tested.
-- One more dependant never means a larger deduction, in a row or in a lookup.
-- The changes between two tables list each wage and number of dependants whose row's deduction
+- More dependants never mean a larger deduction, in a row or in a lookup, even past the last column.
+- The changes between two tables list each wage and printed column whose row's deduction
   differs, once, with the right amounts, and no other. They're in order of dependants and then of
   wage, and neighbors with the same amounts are one change.
 
@@ -148,18 +170,27 @@ Send an `Idempotency-Key` header to make a write safe to retry.
 - The table in force on a payday is the one of that name and period with the latest payday up to
   then, and of several, the latest edition. A table is in force from its own payday until that of the
   one that's found to replace it, which is then in force.
-- A lookup uses the table in force and the column for its dependants, and gives an amount within the
-  error, and never more than the wage or the deduction cap. It gives 0 for a wage that owes nothing,
-  unless the table is an older one that charges such wages. A well-formed one is only refused if
-  there's no such table, or the table has no such wage or column. Which error it gets is only tested.
+- A lookup uses the table in force, and never gives more than the wage that was paid or the deduction
+  cap. If there's a column for its dependants, it uses that, has no `reduced_wage`, and gives an amount
+  within the error. It gives 0 for a wage that owes nothing, unless the table is an older one that
+  charges such wages. Past the last column it uses the shortcut, and those two rules are checked on
+  every call.
+- A well-formed lookup is only refused if there's no such table, the table lacks the paid or the reduced
+  wage, it has dependants and the table has no option, or the shortcut fails that check. Which error it
+  gets is only tested.
+- A clerk who follows a table's rows, shortcut and warning gets the deduction of any lookup that's
+  answered. Where the clerk gets one for a paid wage in the table, the lookup is answered, unless the
+  page says to ask, or the table is an older one that charges wages that owe nothing. That the printed
+  words say what this clerk does is only tested.
 - A table's reply has its rows, and a notice's has the changes between its two tables, with their
   dependants just when either table has the option. Each has a `warning` just when some column of the
   (new) table could take more than the wage, and names the table that replaces that one.
 - A printed table has a line for each row, and a printed notice one for each change, with the figures
   in the order of the headings. Whenever some column of the (new) table could take more than the wage,
-  the page carries the warning, unless it's a notice with no changes. Writing an amount's digits, lining
-  up the columns, the lines above them (such as which column to use, or when the table is replaced)
-  and which tables a route prints are only tested.
+  the page carries the warning, unless it's a notice with no changes. If that table has the option, the
+  page carries its shortcut, and any line about when to ask. Writing an amount's digits, lining up the
+  columns, the order and wording of the lines above them (such as which column to use), the line on when
+  the table is replaced, and which tables a route prints are only tested.
 - No reply or refusal about tables, notices or lookups depends on a draft, a worked example or who
   released a table. For `GET /tables`, that's proved of drafts and of each item, and the order and
   paging are only tested. The proof says nothing of timing or of how ids are made.
