@@ -151,14 +151,15 @@ Send an `Idempotency-Key` header to make a write safe to retry.
 - More dependants never mean a larger deduction, in a row or in a lookup, even past the last column.
 - The changes between two tables list each wage and printed column whose row's deduction
   differs, once, with the right amounts, and no other. They're in order of dependants and then of
-  wage, and neighbors with the same amounts are one change.
+  wage, and neighbors with the same amounts are one change. They leave out what's past the last column.
 
 **Releases,** for every route that writes
 - A released table has its draft's formula and examples, and every approved one agrees to the cent,
   given its dependants.
-- A new table takes nothing from a wage that owes nothing.
-- A table is released for a payday after the bureau's today. Tables and notices never change afterward.
-  Working out today's date in the bureau's time zone is only tested.
+- A new table's rows take nothing from a wage that owes nothing.
+- A table is released for a payday after the bureau's today. Working out today's date in the bureau's
+  time zone is only tested.
+- Once it's saved, a table or a notice never changes.
 - Only a manager or the admin releases a table, or adds, edits or removes an approval. A draft that a
   specialist starts has no approvals, or just those of the table that it copies. Signing in, and so
   finding the caller's role, is only tested.
@@ -166,34 +167,44 @@ Send an `Idempotency-Key` header to make a write safe to retry.
   force the day before, and the next one to come into force, if there are such tables. No other
   notice is issued. Their reasons are only tested.
 
-**What clients are told**
-- The table in force on a payday is the one of that name and period with the latest payday up to
-  then, and of several, the latest edition. A table is in force from its own payday until that of the
-  one that's found to replace it, which is then in force.
-- A lookup uses the table in force, and never gives more than the wage that was paid or the deduction
-  cap. If there's a column for its dependants, it uses that, has no `reduced_wage`, and gives an amount
-  within the error. It gives 0 for a wage that owes nothing, unless the table is an older one that
-  charges such wages. Past the last column it uses the shortcut, and those two rules are checked on
-  every call.
-- A well-formed lookup is only refused if there's no such table, the table lacks the paid or the reduced
+**Lookups**
+- A lookup uses the table in force: the one of that name and period with the latest payday up to then,
+  and of several, the latest edition.
+- It uses the column for its dependants. Past the last column it uses the shortcut, and only then has a
+  `reduced_wage`.
+- It never gives more than the wage that was paid, or than the deduction cap.
+- It's within the permitted error. It gives 0 for a wage that owes nothing, unless the table is an
+  older one that charges such wages. Past the last column the shortcut can break either rule, so
+  both are checked on every call.
+- A well-formed lookup is only refused if no table is in force, the table lacks the paid or the reduced
   wage, it has dependants and the table has no option, or the shortcut fails that check. Which error it
   gets is only tested.
-- A clerk who follows a table's rows, shortcut and warning gets the deduction of any lookup that's
-  answered. Where the clerk gets one for a paid wage in the table, the lookup is answered, unless the
-  page says to ask, or the table is an older one that charges wages that owe nothing. That the printed
-  words say what this clerk does is only tested.
-- A table's reply has its rows, and a notice's has the changes between its two tables, with their
-  dependants just when either table has the option. Each has a `warning` just when some column of the
-  (new) table could take more than the wage, and names the table that replaces that one.
-- A printed table has a line for each row, and a printed notice one for each change, with the figures
-  in the order of the headings. Whenever some column of the (new) table could take more than the wage,
-  the page carries the warning, unless it's a notice with no changes. If that table has the option, the
-  page carries its shortcut, and any line about when to ask. Writing an amount's digits, lining up the
-  columns, the order and wording of the lines above them (such as which column to use), the line on when
-  the table is replaced, and which tables a route prints are only tested.
-- No reply or refusal about tables, notices or lookups depends on a draft, a worked example or who
-  released a table. For `GET /tables`, that's proved of drafts and of each item, and the order and
+
+**Tables and notices,** as JSON and on paper
+- A table's reply has its rows. A notice's has the changes between its two tables, with their
+  dependants just when either table has the option.
+- Each reply names the table that replaces its own (for a notice, its new one). A client who uses a
+  table from its payday until that of its replacement always has the one in force.
+- Each reply has a `warning` just when some column of that table could take more than the wage. The
+  printed page then has it too, unless it's a notice with no changes.
+- A page is made from a line for each row or change, with the figures in the order of the headings. If
+  its table has the option, it has a line for the shortcut, and one on when to ask us if that's needed.
+- Whenever a lookup is answered, a clerk who follows the table's rows, shortcut and warning gets the
+  same deduction.
+- If the wage paid is in the table and the clerk gets a deduction, a lookup is answered too, unless the
+  page says to ask us, or the table is an older one that charges wages that owe nothing.
+- No public reply or refusal about tables, notices or lookups depends on a draft, a worked example or
+  who released a table. For `GET /tables`, that's proved of drafts and of each item, and the order and
   paging are only tested. The proof says nothing of timing or of how ids are made.
+
+**Nothing is proved of a clerk's deduction if the wage paid is above the table.** A lookup refuses that
+wage, but the printed shortcut may still lead to a row, and to far too much if the wage is over the
+`wage_cap`. The page may have no line that says to ask us.
+
+**A page's text is only tested.** That covers writing the amounts, laying out the lines, and which
+tables a route prints. It also covers the words and the figures in the lines at the top, such as the
+payday, the date of a replacement, the shortcut's allowance and the wage above which to ask us. So the
+proofs are about a clerk who is given the right figures, and reads the words as they're meant.
 
 The proofs about replies cover the function to which each of today's public handlers passes the
 state, and stop at its result, before that's written as JSON. Whatever routes are added, only the
