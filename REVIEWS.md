@@ -49,3 +49,56 @@ Amounts are cents, except where a page is quoted. "The capped formula" is 10%, w
    clerk who does so deducts 1.10 from 1.20 with 2 dependants, where a lookup gives 1.20.
 7. **An older table still charges wages that owe nothing** until it's released again, as README.md
    says. In src/old_data, income-tax takes 1000 from a wage of 15000, and the lookup has no warning.
+
+## 2027-01-09, again, at 9810127
+**No bug found.** This looked where the review above didn't, and adds six gaps to its seven.
+
+### What was tried
+All of it was on the built server.
+- Accounts: odd names and passwords, changing a password, logging out, a retried hire, and sessions
+  after a kill. No password or token that was looked for is in the log.
+- One data folder taken through three earlier builds and this one, each releasing 100 random tables
+  with amounts up to the limit. Examples and 15,000 lookups were compared with a model in exact
+  fractions. After each upgrade, earlier answers were the same, but for the shortcut's new lines.
+  A build without columns refuses the data and leaves it unharmed, as README.md says.
+- Other spellings of a percentage, and printed falls from 0.01 to the largest amount.
+- Releases for the next day, across a real midnight in Pacific/Fiji: accepted until then, and not after.
+- Paging while drafts are added, deleted and released. Races of an approval with a deletion, of eight
+  callers at the limit on examples, and of a release with its manager's dismissal.
+- Data behind a link, with a file missing or a bit flipped, and replaced while in use (gap 6). With a
+  limit on file size in place of a full disk, releases get 507, and none that was confirmed is lost.
+- 200 strangers printing the largest notice: lookups took at most 0.13 s, and releases went through.
+  With `STET_MEMORY=512M`, four at once are enough for some to get 500, but the server stays up.
+- 10,000 of the largest drafts take about the 2.5 GB that README.md says, and 4.6 GB of disk. With
+  `STET_MEMORY=3G` a release then gets 507, and with 4G it works.
+
+### For the owner to decide, worst first
+Amounts are cents. Tables are weekly, and each rate is above 0 unless it says otherwise.
+
+1. **An admin can never be dismissed.** Restart with `ADMIN_NAME=eve` to replace ada. Eve's
+   `DELETE /staff/:id` for ada gets 403 `outranked`, as does ada's own, and ada keeps her sessions and
+   her rights. Restarting with a new `ADMIN_PASSWORD` leaves the old password working, and the log
+   says nothing. So an admin who has left, or whoever takes over that account, can release tables for
+   good. README.md doesn't say so. Should the operator have a way to remove one?
+2. **An older copy can undo a correction, past its approved example.** Release 20% for wages 0–60000
+   with an error of 1000, for 2040-01-06, and copy it twice. In one copy, add 40% above 30000, approve
+   the example that 40000 owes 10000, and release it for that payday. The other copy is then released
+   unchanged for the same day, with no warning, and a lookup of 40000 goes from 10005 back to 8004.
+   NOTES.md allows it, since an example binds only its own draft and the copies of its table. Should
+   a release be refused when its draft was copied from a table that's since been replaced?
+3. **A mistyped payday can't be withdrawn, and its figures come back later.** Take wages 40000–40100
+   and an error of 100. Release 20% for 2040-10-01 by mistake, and again for 2040-01-10, as was meant.
+   Correct it to 30% from 2040-03-02. A lookup of 40000 gives 12015 on 2040-09-30, and 8010 from the
+   next day. The page says that edition 1 replaces it then, but the reply to the manager doesn't. Each
+   such correction has to be released for the mistaken payday too.
+4. **One save silently undoes another** ("the last save wins"). Two people start from revision 1. One
+   adds a `deduction_cap` of 500, and the other then saves a new `permitted_error`. Both succeed, and
+   the cap is gone. A save can't name the revision that it started from, and `If-Match` is ignored.
+5. **A released example's note can never be erased,** though it may be about a real person. Release
+   a draft with an unapproved example whose note is "Mary Byrne". Any specialist who copies the table
+   reads it, and removing it from a copy leaves it in the table.
+6. **Swapping the data folder under a running server can lose a confirmed release.** Rename the
+   folder, put a backup in its place, and release at once. That gets 201, but is saved only in the
+   renamed folder, so after a restart the table gets 404. Within 3 s the server refuses all writes
+   with 503, while `/healthz` still gives 200. README.md advises a backup, but doesn't say to stop the
+   server before restoring one.
