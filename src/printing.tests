@@ -2,7 +2,7 @@ import json
 import server/scenarios { anonymous }
 import ./definition { Definition }
 import ./money { WageRange }
-import ./samples { family_tax, income_tax, tax, with_dependants }
+import ./samples { capped_levy, family_tax, flat_tax, income_tax, tax, with_dependants }
 import ./scenes { manager, new_draft, publish, release_for, with_server }
 
 expect [0, 5, -5, 123_456_789].map(amount) == ["0.00", "0.05", "-0.05", "1,234,567.89"]
@@ -116,6 +116,48 @@ test "a notice gives its new table's shortcut, and compares just the printed col
     plain = publish(meg, income_tax(), "2027-04-23")
     expect not latest_notice().contains("For each dependant")
     expect not anonymous().get("/tables/{plain}/print").contains("dependant")
+  })
+}
+
+test "the shortcut is followed by one line on when to ask us, even if it suits the whole table"
+    with scenarios {
+  var capped = family_tax()
+  capped.formula.wage_cap = 60_000
+  (definition, limit) = each(
+    (capped, "600.00"),
+    (family_tax(), "600.00"),
+    (with_dependants(income_tax(), 0, up_to: 2), "600.00"),
+    (Definition { ..capped_levy(), name: "income-tax" }, "500.00"),
+  )
+  with_server(() => {
+    meg = manager("meg")
+    _ = publish(meg, income_tax(), "2040-01-06")
+    id = publish(meg, definition, "2040-01-06")
+    for page in [anonymous().get("/tables/{id}/print").body, latest_notice()] {
+      expect page.contains(
+        "use column 2.\nIf the wage paid is over {limit}, with more than 2 dependants, ask us instead.\n"
+      )
+      expect page.count("ask us") == 1
+    }
+
+    // With a cap of 600.00, 880.00 owes nothing, and the shortcut would take 51.51.
+    wage = definition.wages.to + 28_000
+    question = "/lookup?name=income-tax&period=weekly&payday=2040-01-06&wage={wage}&dependants=6"
+    expect anonymous().get(question).text_at("error") == "wage_out_of_range"
+  })
+}
+
+test "the warning says that it's the wage paid that limits a deduction" with scenarios {
+  with_server(() => {
+    steep = with_dependants(flat_tax(100, 0, 500, permitted_error: 100), 10, up_to: 1)
+    id = publish(manager("meg"), steep, "2040-01-06")
+    words = "If a deduction is more than the wage paid, deduct only the wage paid."
+    expect anonymous().get("/tables/{id}").text_at("warning") == words
+    expect anonymous().get("/tables/{id}/print").body.lines()[5..7]
+      == ["If the wage paid is over 5.00, with more than 1 dependant, ask us instead.", words]
+
+    question = "/lookup?name=tax&period=weekly&payday=2040-01-06&wage=120&dependants=2"
+    expect anonymous().get(question).int_at("deduction") == 120
   })
 }
 
