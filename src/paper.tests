@@ -128,19 +128,20 @@ fn check_table_page(page: Str, definition: Definition) {
   if read_shortcut(page) is some(shortcut) { check_shortcut(page, shortcut, content) }
 }
 
-// The same goes past the last column, at each wage that's reduced to either end of a row. Unless
-// the page says to ask, a lookup answers whenever the reader finds a row.
+// The same goes past the last column, at each wage that's reduced to either end of a row, even from
+// outside the table. Unless the page says to ask, a lookup answers whenever the reader finds a row.
 fn check_shortcut(page: Str, shortcut: Shortcut, content: WageTable) {
   (rows, is_warned) = (read_rows(page), warns(page))
   ends = rows.flat_map(row => [Int(row.from), Int(row.to)])
+  outside = [max(ends[0] - 1, 0), ends[ends.size - 1] + 1]
   for dependants in [shortcut.over + 1, shortcut.over + 2, shortcut.over + 7, 99] {
     taken_off = (dependants - shortcut.over) * shortcut.take_off
-    for wage in ends + ends.map(end => end + taken_off) + [shortcut.ask_above else 0] {
-      if listed(rows, wage, 0) is none { continue }
+    for wage in ends + outside + ends.map(end => end + taken_off) + [shortcut.ask_above else 0] {
       taken = listed(rows, max(wage - taken_off, 0), shortcut.column)
         .map(deduction => if is_warned { min(deduction, wage) } else { deduction })
-      answer = content.look_up(wage, dependants).map(found => Int(found.deduction))
-      expect answer == taken or (answer is none and wage > (shortcut.ask_above else max_cents))
+      found = if Cents.of(wage) is some(paid) { content.look_up(paid, dependants) } else { none }
+      is_told_to_ask = shortcut.ask_above is some(limit) and wage > limit
+      expect found.map(it => Int(it.deduction)) == taken or (found is none and is_told_to_ask)
     }
   }
 }

@@ -82,14 +82,21 @@ spec fn by_hand(content: WageTable, wage: Cents, dependants: Dependants) -> Cent
   if could_take_too_much(content) and figure > wage { wage } else { figure }
 }
 
+// Whether the page has a line that sends this employee's clerk to us.
+spec fn is_told_to_ask(content: WageTable, wage: Cents, dependants: Dependants) -> Bool {
+  content.definition.formula.dependants is some(option)
+    and shortcut_lines(content).ends_with(limit_line(option, content.shortcut_limit()))
+    and wage > content.shortcut_limit()
+    and dependants > option.up_to
+}
+
 pub proof fn clerk_agrees_with_lookup(content: WageTable, wage: Cents, dependants: Dependants) {
   claim if content.look_up(wage, dependants) is some(found) {
     by_hand(content, wage, dependants) == found.deduction
   }
 
-  // A lookup answers whenever the clerk does, unless the page says to ask.
-  claim if content.spares_exempt_wages()
-      and content.definition.wages.from <= wage <= content.shortcut_limit() {
+  // For any wage, even outside the table, a lookup answers whenever the clerk does.
+  claim if content.spares_exempt_wages() and not is_told_to_ask(content, wage, dependants) {
     by_hand(content, wage, dependants) == content.look_up(wage, dependants)?.deduction
   }
 
