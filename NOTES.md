@@ -1,18 +1,7 @@
 # Notes
 
 ## Open questions
-1. What should a lookup past the last column give when the shortcut is wrong? A formula caps the wage
-   before it takes off the allowances, so above a `wage_cap` the shortcut loses some or all of the
-   extra dependants' allowance. Take 10% of wages capped at 500.00, an error of 1.00, and 70.00 for up
-   to 2 dependants. A wage of 1,000.00 with 8 dependants owes nothing, but the shortcut takes about
-   36.00. It can also take too little, if the formula rounds up to the whole of the reduced wage. The
-   ticket doesn't mention this, so rules 2 and 3 win: just those lookups are refused, as they were,
-   and such a table's pages have one more line, which says when to ask us. Starting from the cap
-   would answer the first kind, but needs a different printed line from the ticket's.
-2. Should the printed words say more? "Deduct only the wage" means the wage that was paid, but a
-   clerk could read it as the reduced one. And nothing tells a clerk to stop when the paid wage is
-   above the table and the reduced one is in it, which a lookup refuses. The words are as they were given.
-3. Should a notice say that the shortcut has changed? It compares just the printed columns, as the
+1. Should a notice say that the shortcut has changed? It compares just the printed columns, as the
    ticket says. So it can say "No deduction has changed" when a new allowance for dependants changes
    only what's past the last column.
 
@@ -38,11 +27,12 @@
     does one for a release and the table that was until then in force on its payday.
 12. A printed page gives just its table's rows, or its notice's changes, and says from when another
     table replaces those figures. If that (new) table has the option for dependants, the page also
-    gives its shortcut for those past the last column.
+    gives its shortcut for those past the last column, and the wage above which to ask us instead.
 13. Drafts and examples are for staff alone, even once their table is released.
 14. At any wage in a table, one more dependant never means a larger deduction, on paper or in a lookup,
     even past the last column.
-15. A clerk who follows the printed table gets the same deduction as a lookup.
+15. For any wage paid, even outside the table, a clerk who follows the page and gets a deduction gets
+    the one that a lookup gives. Older tables that charge wages that owe nothing are the exception.
 
 ## Other rules
 - A formula's amounts are for one pay period, and aren't scaled from a year. Each period has its own table.
@@ -56,10 +46,10 @@
 - A lookup whose paid wage is outside the table is refused for its wage, whatever its dependants, and
   even if the reduced wage would be inside.
 - A lookup past the last column has `reduced_wage` even if an allowance of 0 leaves the wage as it was.
-- A page tells its reader to ask us about wages over the wage cap, with dependants past the last column,
-  if the table has such wages. If the formula takes the whole of a row's last wage in the last column,
-  that starts after the first such row's first wage, if that's lower. A lookup still answers those
-  for which the shortcut keeps rules 2 and 3. An allowance of 0 needs no such line.
+- The wage above which a page says to ask us is the lowest of the table's last wage, the wage cap, and
+  the first wage of the first row whose last wage the formula takes whole in the last column. With an
+  allowance of 0, it's always the table's last wage. A lookup still answers the table's wages above it
+  for which the shortcut keeps rules 2 and 3, and refuses the others.
 - A row's deduction is any whole number of cents, whatever the formula's rounding. Its error is
   measured from the formula's rounded result.
 - A name has only a-z, 0-9 and hyphens. Tables with the same name and period are numbered as editions.

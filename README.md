@@ -70,6 +70,7 @@ For paydays from 2040-02-03.
 Each deduction is within 10.00 of the formula's.
 Use the column for the employee's number of dependants.
 For each dependant over 2, take 70.00 off the wage (stop at 0.00), and use column 2.
+If the wage paid is over 600.00, with more than 2 dependants, ask us instead.
 
 Wage from  Wage to      0      1      2
      0.00   250.02   0.00   0.00   0.00
@@ -109,9 +110,9 @@ A paid wage outside the table gets 422 `wage_out_of_range`, and a reduced one 42
 
 **The shortcut doesn't suit every formula.** It can take too much from a wage over the `wage_cap`, and
 too little if the formula rounds up to the whole reduced wage. Where that's outside the permitted
-error, or charges a wage that owes nothing, a lookup gets 422 `dependants_out_of_range`. If a table may
-have such wages, its pages have one more line, such as "If the wage paid is over 500.00, with more than
-2 dependants, ask us instead."
+error, or charges a wage that owes nothing, a lookup gets 422 `dependants_out_of_range`. So on paper, a
+line after the shortcut says above which wage to ask us instead. That's the table's last wage, or a lower
+one if the table may have such wages.
 
 ### Routes
 | Who | Route | What it does |
@@ -130,7 +131,7 @@ have such wages, its pages have one more line, such as "If the wage paid is over
 
 A row that covers a wage that owes nothing deducts 0 in that column, which can take more rows. A row may
 still deduct more than its lowest wages. The table and its notices then have a `warning` to deduct
-only the wage, which a lookup does by itself.
+only the wage paid, which a lookup does by itself.
 
 **A table that an earlier build released may charge a wage that owes nothing.** It keeps its rows,
 pages, lookups and notices. To mend it, copy it (`POST /tables/:id/drafts`) and release the copy
@@ -188,18 +189,14 @@ Send an `Idempotency-Key` header to make a write safe to retry.
 - Each reply has a `warning` just when some column of that table could take more than the wage. The
   printed page then has it too, unless it's a notice with no changes.
 - A page is made from a line for each row or change, with the figures in the order of the headings. If
-  its table has the option, it has a line for the shortcut, and one on when to ask us if that's needed.
+  its table has the option, it has a line for the shortcut, and one on when to ask us.
 - Whenever a lookup is answered, a clerk who follows the table's rows, shortcut and warning gets the
   same deduction.
-- If the wage paid is in the table and the clerk gets a deduction, a lookup is answered too, unless the
-  page says to ask us, or the table is an older one that charges wages that owe nothing.
+- For any wage paid, even outside the table, if the clerk gets a deduction then a lookup is answered too,
+  unless the page says to ask us, or the table is an older one that charges wages that owe nothing.
 - No public reply or refusal about tables, notices or lookups depends on a draft, a worked example or
   who released a table. For `GET /tables`, that's proved of drafts and of each item, and the order and
   paging are only tested. The proof says nothing of timing or of how ids are made.
-
-**Nothing is proved of a clerk's deduction if the wage paid is above the table.** A lookup refuses that
-wage, but the printed shortcut may still lead to a row, and to far too much if the wage is over the
-`wage_cap`. The page may have no line that says to ask us.
 
 **A page's text is only tested.** That covers writing the amounts, laying out the lines, and which
 tables a route prints. It also covers the words and the figures in the lines at the top, such as the

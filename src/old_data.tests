@@ -35,7 +35,7 @@ fn deduction_on(payday: Str, wage: Int) -> Int {
     .int_at("deduction")
 }
 
-const warning = "If a deduction is more than the wage, deduct only the wage."
+const warning = "If a deduction is more than the wage paid, deduct only the wage paid."
 
 const old_rows = `[{"from":0,"to":30002,"deduction":1000},`
   + `{"from":30003,"to":40007,"deduction":3001},`
@@ -52,7 +52,7 @@ test "an old table keeps its rows, its page and its lookups" with scenarios {
       income-tax, weekly pay, edition 1
       For paydays from 2040-01-06.
       Each deduction is within 10.00 of the formula's.
-      If a deduction is more than the wage, deduct only the wage.
+      If a deduction is more than the wage paid, deduct only the wage paid.
 
       Wage from  Wage to  Deduction
            0.00   300.02      10.00
@@ -74,7 +74,7 @@ test "an old notice keeps its changes and its page" with scenarios {
     expect anonymous().get("/corrections/{old_notice}/print").body == """
       Correction issued 2027-01-09: levy, weekly pay, edition 2
       This replaces edition 1 for paydays from 2040-02-03.
-      If a deduction is more than the wage, deduct only the wage.
+      If a deduction is more than the wage paid, deduct only the wage paid.
 
       Wage from  Wage to   Was   Now  Change
           20.03    30.00  1.00  3.00   +2.00

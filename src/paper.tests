@@ -80,21 +80,21 @@ fn read_amendments(page: Str, has_dependants: Bool) -> List<Amendment> {
 }
 
 fn warns(page: Str) -> Bool {
-  page.lines().has("If a deduction is more than the wage, deduct only the wage.")
+  page.lines().has("If a deduction is more than the wage paid, deduct only the wage paid.")
 }
 
-data Shortcut { over: Int, take_off: Int, column: Int, ask_above: Int? }
+data Shortcut { over: Int, take_off: Int, column: Int, ask_above: Int }
 
 fn read_shortcut(page: Str) -> Shortcut? {
   line = try page.lines().first_where(line => line.starts_with("For each dependant"))
   (over, rest) = line.trim_prefix("For each dependant over ").cut_text(", take ")
   (take_off, column) = (rest else "").cut_text(" off the wage (stop at 0.00), and use column ")
-  limit = page.cut_text("\nIf the wage paid is over ").1
+  limit = page.cut_text("{line}\nIf the wage paid is over ").1 else panic("it never says to ask")
   Shortcut {
     over: over.to_int() else panic("that isn't a number"),
     take_off: read_cents(take_off),
     column: column?.strip_suffix(".")?.to_int() else panic("that isn't a column"),
-    ask_above: limit.map(text => read_cents(text.cut_text(", with more than {over} dependant").0)),
+    ask_above: read_cents(limit.cut_text(", with more than {over} dependant").0),
   }
 }
 
@@ -136,12 +136,12 @@ fn check_shortcut(page: Str, shortcut: Shortcut, content: WageTable) {
   outside = [max(ends[0] - 1, 0), ends[ends.size - 1] + 1]
   for dependants in [shortcut.over + 1, shortcut.over + 2, shortcut.over + 7, 99] {
     taken_off = (dependants - shortcut.over) * shortcut.take_off
-    for wage in ends + outside + ends.map(end => end + taken_off) + [shortcut.ask_above else 0] {
+    for wage in ends + outside + ends.map(end => end + taken_off) + [shortcut.ask_above] {
       taken = listed(rows, max(wage - taken_off, 0), shortcut.column)
         .map(deduction => if is_warned { min(deduction, wage) } else { deduction })
       found = if Cents.of(wage) is some(paid) { content.look_up(paid, dependants) } else { none }
-      is_told_to_ask = shortcut.ask_above is some(limit) and wage > limit
-      expect found.map(it => Int(it.deduction)) == taken or (found is none and is_told_to_ask)
+      answer = found.map(it => Int(it.deduction))
+      expect answer == taken or (answer is none and wage > shortcut.ask_above)
     }
   }
 }
@@ -241,7 +241,7 @@ fn asks_above(definition: Definition) -> Int? {
   read_shortcut(table_page(released(definition), none))?.ask_above
 }
 
-test "a page says to ask about wages over the wage cap, if its table has any" {
+test "a page says to ask about wages over the wage cap, or else over its last wage" {
   expect table_page(released(capped_levy()), none).lines()[4..6] == [
     "For each dependant over 2, take 70.00 off the wage (stop at 0.00), and use column 2.",
     "If the wage paid is over 500.00, with more than 2 dependants, ask us instead.",
@@ -249,15 +249,15 @@ test "a page says to ask about wages over the wage cap, if its table has any" {
 
   expect asks_above(capped_levy()) == 50_000
   expect asks_above(Definition { ..capped_levy(), wages: WageRange { from: 0, to: 50_000 } })
-    is none
-  expect asks_above(with_dependants(capped_levy(), 0, up_to: 2)) is none
-  expect asks_above(family_tax()) is none
+    == 50_000
+  expect asks_above(with_dependants(capped_levy(), 0, up_to: 2)) == 100_000
+  expect asks_above(family_tax()) == 60_000
 }
 
 test "a page says to ask if its formula rounds up to a whole wage in the last column" {
   expect asks_above(rounded_levy()) == 11
-  expect asks_above(with_dependants(rounded_levy(), 100, up_to: 1)) is none
-  expect asks_above(with_dependants(flat_tax(100, 0, 500, 100), 10, up_to: 1)) is none
+  expect asks_above(with_dependants(rounded_levy(), 100, up_to: 1)) == 5_000
+  expect asks_above(with_dependants(flat_tax(100, 0, 500, 100), 10, up_to: 1)) == 500
 }
 
 test "the server prints the pages of the right tables" with scenarios {

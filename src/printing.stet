@@ -16,7 +16,7 @@ fn title(released: Release) -> Text {
   "{definition.name}, {definition.period.name.replace("_", "-")} pay, edition {released.edition}"
 }
 
-const warning = "If a deduction is more than the wage, deduct only the wage."
+const warning = "If a deduction is more than the wage paid, deduct only the wage paid."
 
 // Whether someone who followed just the rows would take more than some wage.
 pub spec fn could_take_too_much(content: WageTable) -> Bool {
@@ -48,14 +48,11 @@ fn shortcut_lines(content: WageTable) -> Text {
   claim match content.definition.formula.dependants {
     none => result == ""
     some(option) => result.starts_with(shortcut_line(option))
-      and (content.shortcut_limit() >= content.definition.wages.to
-        or result.ends_with(limit_line(option, content.shortcut_limit())))
+      and result.ends_with(limit_line(option, content.shortcut_limit()))
   }
 
   option = content.definition.formula.dependants else return ""
-  limit = content.shortcut_limit()
-  if limit == content.definition.wages.to { return shortcut_line(option) }
-  shortcut_line(option) + limit_line(option, limit)
+  shortcut_line(option) + limit_line(option, content.shortcut_limit())
 }
 
 fn shortcut_line(option: DependantAllowance) -> Text {
@@ -63,7 +60,8 @@ fn shortcut_line(option: DependantAllowance) -> Text {
     + "(stop at 0.00), and use column {option.up_to}.\n"
 }
 
-// A lookup can tell when the shortcut is too far from the formula, but a reader can't.
+// A lookup can tell when the shortcut is too far from the formula, but a reader can't. Every table
+// needs this, since the shortcut can lead from a wage above it to one of its rows.
 fn limit_line(option: DependantAllowance, limit: Cents) -> Text {
   most = option.up_to.with_noun("dependant")
   "If the wage paid is over {amount(limit)}, with more than {most}, ask us instead.\n"

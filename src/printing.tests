@@ -64,6 +64,7 @@ test "a table is printed with a column for each number of dependants" with scena
       Each deduction is within 10.00 of the formula's.
       Use the column for the employee's number of dependants.
       For each dependant over 2, take 70.00 off the wage (stop at 0.00), and use column 2.
+      If the wage paid is over 600.00, with more than 2 dependants, ask us instead.
 
       Wage from  Wage to      0      1      2
            0.00   250.02   0.00   0.00   0.00
@@ -108,6 +109,7 @@ test "a notice gives its new table's shortcut, and compares just the printed col
       Correction issued 2027-03-01: income-tax, weekly pay, edition 3
       This replaces edition 2 for paydays from 2027-04-16.
       {line}
+      If the wage paid is over 600.00, with more than 3 dependants, ask us instead.
 
       No deduction has changed.
 

@@ -90,7 +90,7 @@ fn check_widest(api: web.Client, first: Str, second: Str) {
   (before, after) =
     (api.get_json<WideTable>("/tables/{first}"), api.get_json<WideTable>("/tables/{second}"))
   if before.rows.size != 10_000 { panic("the wide table has {before.rows.size} rows") }
-  if api.get("/tables/{first}/print").text().lines().size != 10_009 {
+  if api.get("/tables/{first}/print").text().lines().size != 10_010 {
     panic("the wide page is cut short")
   }
 
@@ -112,7 +112,7 @@ fn check_widest(api: web.Client, first: Str, second: Str) {
     panic("the wide notice is wrong")
   }
 
-  if api.request("{path}/print", large).text().lines().size != expected.size + 7 {
+  if api.request("{path}/print", large).text().lines().size != expected.size + 8 {
     panic("the wide notice is cut short")
   }
 

@@ -64,6 +64,7 @@ test "notices go column by column, as a table gains, changes and loses its colum
       Correction issued 2027-03-01: tax, weekly pay, edition 2
       This replaces edition 1 for paydays from 2027-04-09.
       For each dependant over 1, take 20.00 off the wage (stop at 0.00), and use column 1.
+      If the wage paid is over 49.99, with more than 1 dependant, ask us instead.
 
       Dependants  Wage from  Wage to   Was   Now  Change
                0      10.10    30.09  2.01  2.00   -0.01
