@@ -104,6 +104,40 @@ test "a lookup uses the column for its dependants" {
   })
 }
 
+fn refuses_parameter(query: Str, name: Str) -> Bool {
+  reply = anonymous().get("/lookup?{query}")
+  reply.status() == 400
+    and reply.text_at("field") == name
+    and reply.text_at("message").contains(name)
+}
+
+test "a lookup with a parameter that it doesn't know is refused, ahead of anything else" {
+  with_server(() => {
+    _ = publish(manager("meg"), family_tax(), "2040-01-06")
+    day = "period=weekly&payday=2040-01-06"
+    question = "name=income-tax&{day}&wage=60000"
+    expect refuses_parameter("{question}&dependents=3", "dependents")
+    expect refuses_parameter("{question}&Dependants=3", "Dependants")
+    expect refuses_parameter("{question}&dependants=3&employee=7", "employee")
+    expect refuses_parameter("name=levy&{day}&wage=60000&dependents=3", "dependents")
+    expect refuses_parameter("name=income-tax&{day}&wage=60001&dependents=3", "dependents")
+    expect refuses_parameter("name=income-tax&{day}&wages=60000", "wages")
+
+    for (query, deduction) in [
+      ("{question}&dependants=3", 3_551),
+      ("dependants=3&wage=60000&{day}&name=income-tax", 3_551),
+      ("&{question}&&dependant%73=3&", 3_551),
+      (question, 9_902),
+    ] {
+      expect anonymous().get("/lookup?{query}").int_at("deduction") == deduction
+    }
+
+    for path in ["/tables", "/corrections"] {
+      expect anonymous().get("{path}?dependents=3").status() == 200
+    }
+  })
+}
+
 // An answer past the last column, as its reduced wage, its row's two ends and its deduction.
 fn shortcut(wage: Int, dependants: Int) -> List<Int> {
   found = ask_with(wage, "{dependants}")
