@@ -138,6 +138,44 @@ test "a lookup with a parameter that it doesn't know is refused, ahead of anythi
   })
 }
 
+type Word = Text where it.size <= 40
+type Place = Int where 0 <= it <= 4
+
+// A parameter of any name is put before one of the five, or that one is misspelled or given another
+// name.
+type Slip = added(Word) | renamed(Word) | suffixed(Word) | cut_short | capitalized
+
+test "a lookup is only answered if it understands every parameter" (slip: Slip, at: Place) {
+  var parameters: List<(Text, Text)> = [
+    ("name", "income-tax"),
+    ("period", "weekly"),
+    ("payday", "2040-01-06"),
+    ("wage", "60000"),
+    ("dependants", "3"),
+  ]
+
+  (known, meant) = (parameters.map(((name, _)) => name), copy parameters[at].0)
+  written: Text = match slip {
+    :added(word) | :renamed(word) => word
+    :suffixed(word) => meant + word
+    :cut_short => meant[..meant.size - 1]
+    :capitalized => meant.upper_ascii()
+  }
+
+  if slip is :added(_) { parameters.insert(at, (written, "1")) } else { parameters[at].0 = written }
+  query = parameters.map(((name, value)) => name.percent_encode() + "=" + value).join("&")
+  with_server(() => {
+    _ = publish(manager("meg"), family_tax(), "2040-01-06")
+    if not known.has(written) {
+      expect refuses_parameter(query, written)
+    } else if parameters.map(((name, _)) => name) == known {
+      expect anonymous().get("/lookup?{query}").int_at("deduction") == 3_551
+    } else {
+      expect anonymous().get("/lookup?{query}").status() == 400  // It has a parameter twice.
+    }
+  })
+}
+
 // An answer past the last column, as its reduced wage, its row's two ends and its deduction.
 fn shortcut(wage: Int, dependants: Int) -> List<Int> {
   found = ask_with(wage, "{dependants}")
