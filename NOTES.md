@@ -43,6 +43,8 @@
 - Rows are shared by the columns, and made from the lowest wage up, each as long as every column allows.
   A column that deducts 0 by rule 3 allows up to the last wage that owes no more than the permitted
   error. Each other column deducts the middle of what the row's wages owe in it, rounded down.
+- A lookup's 400 for an unknown parameter has the code `unknown_name`, as a body's does. It names the
+  first one, and comes before a 400 for a missing or bad value. Other routes ignore unknown parameters.
 - A lookup whose paid wage is outside the table is refused for its wage, whatever its dependants, and
   even if the reduced wage would be inside.
 - A lookup past the last column has `reduced_wage` even if an allowance of 0 leaves the wage as it was.

@@ -118,7 +118,7 @@ one if the table may have such wages.
 | Who | Route | What it does |
 |-|-|-|
 | Anyone | `GET /tables`, `/tables/:id`, `/tables/:id/print` | Shows released tables, and what replaces each |
-| | `GET /lookup?name&period&payday&wage&dependants` | Finds a wage in the table that's in force. `dependants` is optional |
+| | `GET /lookup?name&period&payday&wage&dependants` | Finds a wage in the table that's in force. `dependants` is optional, and any other parameter gets 400 |
 | | `GET /corrections`, `/corrections/:id`, `/corrections/:id/print` | Shows notices, newest first. Each one's page and JSON say if its new table is replaced in turn |
 | All staff | `POST /login`, `/logout`, `/password` | The last takes `old_password` and `new_password` |
 | | `GET`, `POST /drafts`; `GET`, `PUT`, `DELETE /drafts/:id` | Keeps drafts, and shows whether each example agrees |
@@ -212,7 +212,7 @@ data trust the store's library, including the order and uniqueness of its indexe
 **Checked at run time, on every write:** a new table is in force on its own payday, which rests on how
 editions are numbered, and there are at most 10,000 drafts.
 
-**Also only tested:** that each route accepts those who may use it and refuses others, the JSON, and
-behavior under races, crashes and disk faults. Generated runs of releases are compared with a plain
+**Also only tested:** that each route accepts those who may use it and refuses others, the JSON, that a
+lookup refuses unknown parameters, and behavior under races, crashes and disk faults. Generated runs of releases are compared with a plain
 calendar, generated pages are read back, and the server is run with and without a secret example, and
 on tables, drafts and examples that earlier builds saved.

@@ -4,6 +4,7 @@ import error
 import format
 import json { Json }
 import time { Date }
+import url
 import server/http { Anyone, Request, Response }
 import server/verbs { Verbs }
 import /src/definition { Name, Period, Series }
@@ -116,7 +117,23 @@ pub data Answer is Json { table_id: Text, reduced_wage: Cents?, row: RowView, de
 
 pub fn Question.series(self) -> Series { Series { name: @name, period: @period } }
 
-fn look_up(_: Anyone, request: Request, question: Question) -> Answer {
+const question_fields = ["name", "period", "payday", "wage", "dependants"]
+
+// The library skips a query's unknown parameters, so a misspelled `dependants` would count as 0.
+fn check_parameters_are_known(request: Request) {
+  query = request.target().cut('?').1 else return
+  for parameter in url.parse_query(query) {
+    if not question_fields.has(parameter.name) {
+      refusal = error.bad_request("isn't a known parameter", code: "unknown_name")
+      fail error.with_field(refusal, parameter.name)
+    }
+  }
+}
+
+// The question is read second, so that a misspelled `wage` is named and not just missed.
+fn look_up(_: Anyone, request: Request, asked: http.Later<Question>) -> Answer {
+  check_parameters_are_known(request)
+  question = asked.read()
   database.read(request, state => answer(state, question))
 }
 

@@ -104,11 +104,13 @@ test "a lookup uses the column for its dependants" {
   })
 }
 
+// An empty name is refused too, though there's then nothing to name.
 fn refuses_parameter(query: Str, name: Str) -> Bool {
   reply = anonymous().get("/lookup?{query}")
   reply.status() == 400
-    and reply.text_at("field") == name
+    and reply.text_at("error") == "unknown_name"
     and reply.text_at("message").contains(name)
+    and (name.is_empty() or reply.text_at("field") == name)
 }
 
 test "a lookup with a parameter that it doesn't know is refused, ahead of anything else" {
@@ -122,6 +124,7 @@ test "a lookup with a parameter that it doesn't know is refused, ahead of anythi
     expect refuses_parameter("name=levy&{day}&wage=60000&dependents=3", "dependents")
     expect refuses_parameter("name=income-tax&{day}&wage=60001&dependents=3", "dependents")
     expect refuses_parameter("name=income-tax&{day}&wages=60000", "wages")
+    expect refuses_parameter("{question}&=3", "")
 
     for (query, deduction) in [
       ("{question}&dependants=3", 3_551),
@@ -141,9 +144,8 @@ test "a lookup with a parameter that it doesn't know is refused, ahead of anythi
 type Word = Text where it.size <= 40
 type Place = Int where 0 <= it <= 4
 
-// A parameter of any name is put before one of the five, or that one is misspelled or given another
-// name.
-type Slip = added(Word) | renamed(Word) | suffixed(Word) | cut_short | capitalized
+// A parameter is put before one of the five, or that one is written in some way.
+type Slip = added(Word) | repeated | renamed(Word) | suffixed(Word) | cut_short | capitalized | kept
 
 test "a lookup is only answered if it understands every parameter" (slip: Slip, at: Place) {
   var parameters: List<(Text, Text)> = [
@@ -157,12 +159,18 @@ test "a lookup is only answered if it understands every parameter" (slip: Slip, 
   (known, meant) = (parameters.map(((name, _)) => name), copy parameters[at].0)
   written: Text = match slip {
     :added(word) | :renamed(word) => word
+    :repeated | :kept => meant
     :suffixed(word) => meant + word
     :cut_short => meant[..meant.size - 1]
     :capitalized => meant.upper_ascii()
   }
 
-  if slip is :added(_) { parameters.insert(at, (written, "1")) } else { parameters[at].0 = written }
+  if slip is :added(_) | :repeated {
+    parameters.insert(at, (written, "1"))
+  } else {
+    parameters[at].0 = written
+  }
+
   query = parameters.map(((name, value)) => name.percent_encode() + "=" + value).join("&")
   with_server(() => {
     _ = publish(manager("meg"), family_tax(), "2040-01-06")
