@@ -53,6 +53,23 @@ pub fn release_for(client: TestClient, id: Str, payday: Str, revision: Int = 1) 
   client.post("/drafts/{id}/release", body)
 }
 
+pub fn replace_with(client: TestClient, id: Str, payday: Str, replaces: Int, revision: Int = 1) -> Reply {
+  body = json.object().put("revision", revision).put("payday", payday).put("replaces", replaces)
+  client.post("/drafts/{id}/release", body.finish())
+}
+
+// Returns the draft's id.
+pub fn copy_of(client: TestClient, table_id: Str) -> Text {
+  client.post("/tables/{table_id}/drafts", "").text_at("id")
+}
+
+// Whether a release was refused because that edition is in force.
+pub fn is_stale(reply: Reply, edition: Int) -> Bool {
+  reply.status() == 409
+    and reply.text_at("error") == "stale_copy"
+    and reply.text_at("message").lower_ascii().contains("edition {edition} ")
+}
+
 // Returns the table's id.
 pub fn publish(client: TestClient, definition: Definition, payday: Str) -> Text {
   release_for(client, new_draft(client, definition), payday).text_at("id")

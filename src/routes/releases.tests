@@ -2,9 +2,11 @@ import json
 import tasks
 import server/scenarios { anonymous, kill, start, wait }
 import /src/definition { Definition }
+import /src/formula { Rate }
 import /src/samples { family_tax, flat_tax, tax, with_dependants }
 import /src/scenes {
-  manager, new_draft, new_example, release_for, specialist, with_server, with_server_in,
+  copy_of, is_stale, manager, new_draft, new_example, publish, release_for, replace_with,
+  replacements, specialist, with_server, with_server_in,
 }
 
 with scenarios
@@ -127,5 +129,89 @@ test "when a release races with an approval, an edit or another release, only on
 
     expect replies.count(reply => reply.status() is 200 | 201) == 1
     expect replies.count(reply => reply.status() is 404 | 409) == 1
+  })
+}
+
+fn levy() -> Definition { flat_tax(20, 0, 60_000, permitted_error: 1_000) }
+
+fn deduction_from(wage: Int) -> Int {
+  anonymous()
+    .get("/lookup?name=tax&period=weekly&payday=2040-01-06&wage={wage}")
+    .int_at("deduction")
+}
+
+test "an older copy only undoes a correction if the manager names its edition" {
+  with_server(() => {
+    meg = manager("meg")
+    first = publish(meg, levy(), "2040-01-06")
+    (fix, older) = (copy_of(meg, first), copy_of(meg, first))
+    var corrected = levy()
+    corrected.formula.rates = [Rate { above: 0, percent: 20 }, Rate { above: 30_000, percent: 40 }]
+    _ = meg.put("/drafts/{fix}", json.encode(corrected))
+    _ = meg.post("{new_example(meg, fix, 40_000, 10_000)}/approve", "")
+    expect release_for(meg, fix, "2040-01-06", revision: 2).status() == 201
+
+    for payday in ["2040-01-06", "2040-02-03"] {
+      expect is_stale(release_for(meg, older, payday), 2)
+    }
+
+    expect is_stale(replace_with(meg, older, "2040-01-06", replaces: 1), 2)
+    expect release_for(meg, older, "2040-01-06", revision: 2).text_at("error") == "stale_revision"
+    expect meg.get("/drafts/{older}").status() == 200
+    expect replacements() == [(first, fix)] and deduction_from(40_000) == 10_005
+
+    expect replace_with(meg, older, "2040-01-06", replaces: 2).int_at("edition") == 3
+    expect deduction_from(40_000) == 8_004
+  })
+}
+
+test "a copy is only stale on paydays when a later edition of its own table is in force" {
+  with_server(() => {
+    meg = manager("meg")
+    first = publish(meg, levy(), "2040-01-06")
+    copies = List.filled_by(4, _ => copy_of(meg, first))
+    expect release_for(meg, copies[0], "2040-03-02").status() == 201
+    expect release_for(meg, copies[1], "2040-02-03").status() == 201
+    expect is_stale(release_for(meg, copies[2], "2040-04-06"), 2)
+    expect replace_with(meg, copies[2], "2040-04-06", replaces: 2).status() == 201
+
+    _ = meg.put("/drafts/{copies[3]}", json.encode(Definition { ..levy(), name: "other" }))
+    refused = replace_with(meg, copies[3], "2040-04-06", replaces: 1, revision: 2)
+    expect refused.status() == 409 and refused.text_at("error") == "stale_copy"
+    expect release_for(meg, copies[3], "2040-04-06", revision: 2).status() == 201
+
+    expect release_for(meg, new_draft(meg, levy()), "2040-04-06").int_at("edition") == 5
+  })
+}
+
+test "every other refusal comes before the one for a stale copy" {
+  with_server(() => {
+    meg = manager("meg")
+    older = copy_of(meg, publish(meg, tax(), "2027-04-02"))
+    _ = publish(meg, tax(), "2027-04-02")
+    expect replace_with(meg, older, "2027-03-01", replaces: 9).text_at("error")
+      == "payday_not_in_future"
+
+    _ = meg.put("/drafts/{older}", json.encode(Definition { ..tax(), permitted_error: 0 }))
+    expect release_for(meg, older, "2027-04-02", revision: 2).text_at("error") == "too_many_rows"
+
+    _ = meg.post("{new_example(meg, older, 50_000, 1)}/approve", "")
+    expect release_for(meg, older, "2027-04-02", revision: 2).text_at("error")
+      == "example_disagrees"
+  })
+}
+
+test "of two copies that are released at once, the second is stale" {
+  with_server(() => {
+    managers = [manager("meg"), manager("mo")]
+    first = publish(managers[0], tax(), "2027-04-02")
+    ids = managers.map(client => copy_of(client, first))
+    replies = simulate(
+      only: [],
+      () => tasks.map_index(2, at => release_for(managers[at], ids[at], "2027-04-02")),
+    )
+
+    expect replies.count(reply => reply.status() == 201) == 1
+    expect replies.count(reply => is_stale(reply, 2)) == 1 and replacements().size == 1
   })
 }
