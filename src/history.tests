@@ -1,9 +1,13 @@
 // Compares the server with a clerk who writes each release on a wall calendar. The clerk shares no
 // code with timeline.stet, and never compares editions.
-import server/scenarios { Reply, anonymous, kill, start }
+import json
+import server/scenarios { Reply, TestClient, anonymous, kill, start }
 import ./definition { Definition, Period }
 import ./samples { tax }
-import ./scenes { manager, publish, replacements, with_server }
+import ./scenes {
+  copy_of, is_stale, manager, new_draft, publish, release_for, replace_with, replacements,
+  with_server,
+}
 
 with scenarios
 
@@ -21,7 +25,15 @@ table Subject | title: Str | period: Period {
 }
 
 type Slot = Int where 0 <= it <= 3
-type Action = release_tax(Slot) | release(Subject, Slot) | crash
+type Few = Int where 0 <= it <= 4
+
+// What a manager gives as `replaces`.
+type Naming = nothing | edition_in_force | edition(Few)
+
+// A release that may be refused. Its draft may be a copy of an earlier table, and may be renamed.
+data Attempt { original: Few?, renamed: Subject?, slot: Slot, naming: Naming }
+
+type Action = release_tax(Slot) | release(Subject, Slot) | attempt(Attempt) | crash
 type Actions = List<Action> where it.size <= 10
 
 data Entry { id: Text, subject: Subject, day: Int, edition: Int }
@@ -52,6 +64,43 @@ fn Clerk.record(edit self, id: Text, subject: Subject, day: Int) {
 
   edition = @entries.count(entry => entry.subject == subject) + 1
   @entries.push(Entry { id, subject, day, edition })
+}
+
+fn Subject.definition(self) -> Definition { Definition { ..tax(), name: @title, period: @period } }
+
+// The clerk lets a copy through unless the table that's written on its day was entered after the
+// original. A manager who names an edition has to name that table's.
+fn Clerk.attempt(edit self, meg: TestClient, attempt: Attempt) {
+  original = attempt.original.map(at => Int(at) % max(@entries.size, 1))
+  copied: Entry? = if original is some(at) { @entries.get(at) } else { none }
+  (subject, day) = (attempt.renamed else copied?.subject else Subject.tax, 2 * attempt.slot + 1)
+  id = if copied is some(entry) { copy_of(meg, entry.id) } else { new_draft(meg, tax()) }
+  _ = meg.put("/drafts/{id}", json.encode(subject.definition()))
+
+  written = @entries.find_where(entry => @calendar.get((subject, day)) == entry.id)
+  current = written.map(at => @entries[at].edition)
+  named: Int? = match attempt.naming {
+    :nothing => none
+    :edition_in_force => current
+    :edition(number) => Int(number)
+  }
+
+  (reply, is_refused) = if named is some(replaces) {
+    (replace_with(meg, id, days[day], replaces, revision: 2), current != replaces)
+  } else {
+    is_overtaken = written is some(later) and original is some(earlier) and later > earlier
+    (release_for(meg, id, days[day], revision: 2), is_overtaken and copied?.subject == subject)
+  }
+
+  if is_refused {
+    expect reply.status() == 409 and reply.text_at("error") == "stale_copy"
+    if current is some(edition) { expect is_stale(reply, edition) }
+    expect meg.get("/drafts/{id}").status() == 200
+  } else {
+    @record(reply.text_at("id"), subject, day)
+  }
+
+  expect replacements() == @notices
 }
 
 fn Clerk.replacement_for(self, entry: Entry) -> Text? {
@@ -168,6 +217,10 @@ fn play(actions: [Action]) {
       (subject, slot) = match action {
         :release_tax(slot) => (Subject.tax, slot)
         :release(subject, slot) => (subject, slot)
+        :attempt(attempt) => {
+          clerk.attempt(meg, attempt)
+          continue
+        }
         :crash => {
           kill()
           start([])
@@ -176,8 +229,7 @@ fn play(actions: [Action]) {
       }
 
       day = 2 * slot + 1
-      definition = Definition { ..tax(), name: subject.title, period: subject.period }
-      clerk.record(publish(meg, definition, days[day]), subject, day)
+      clerk.record(publish(meg, subject.definition(), days[day]), subject, day)
       expect replacements() == clerk.notices
     }
 
@@ -197,6 +249,17 @@ test "after any releases, the tables in force and the notices are the clerk's" (
 
 test "the same holds for every order of three paydays" {
   play([:release_tax(each(0..3)), :release_tax(each(0..3)), :release_tax(each(0..3))])
+}
+
+test "the same holds for a copy of either of two editions, on each side of their paydays" {
+  attempt = Attempt { original: Few(each(0..2)), renamed: none, slot: each(0..3), naming: :nothing }
+  play([:release_tax(1), :release_tax(each(0..3)), :attempt(attempt)])
+}
+
+test "a copy that's given another table's name or period needn't name its edition" {
+  subject = each(Subject.monthly_tax, Subject.longer_name)
+  attempt = Attempt { original: 0, renamed: subject, slot: 1, naming: :nothing }
+  play([:release_tax(1), :release(subject, 1), :release(subject, 1), :attempt(attempt)])
 }
 
 test "the tenth edition follows the ninth" { play(List.filled(11, Action.release_tax(1))) }

@@ -14,6 +14,7 @@ pub type Release {
   pub readonly edition: Int,  // counts the releases that share its name and period
   pub readonly released_on: Date,
   pub readonly released_by: Text,
+  pub readonly replaces: Int? = none,  // the edition that the manager named, if any
 }
   claim @released_on < @payday
   claim every _, worked in @examples {
@@ -29,7 +30,8 @@ pub fn Release.worked_examples(self) -> read Examples { @examples }
 pub type Refusal = stale_revision | payday_not_in_future | example_disagrees | too_many_rows
 
 // What a manager asks for. The reason goes on the notice, if the table replaces another.
-pub data Order { revision: Int, payday: Date, reason: Reason = "" }
+// `replaces` is the edition that they know to be in force on the payday.
+pub data Order { revision: Int, payday: Date, reason: Reason = "", replaces: Int? = none }
 pub Order is Json
 
 pub fn from_draft(draft: Draft, order: Order, edition: Int, today: Date, manager: Str) -> Release {
@@ -38,6 +40,7 @@ pub fn from_draft(draft: Draft, order: Order, edition: Int, today: Date, manager
       and result.examples == draft.examples
       and order.revision == draft.revision
       and result.payday == order.payday
+      and result.replaces == order.replaces
       and result.released_on == today
   }
 
@@ -73,5 +76,6 @@ pub fn from_draft(draft: Draft, order: Order, edition: Int, today: Date, manager
     edition,
     released_on: today,
     released_by: manager,
+    replaces: order.replaces,
   }
 }

@@ -53,7 +53,13 @@ pub fn release_for(client: TestClient, id: Str, payday: Str, revision: Int = 1) 
   client.post("/drafts/{id}/release", body)
 }
 
-pub fn replace_with(client: TestClient, id: Str, payday: Str, replaces: Int, revision: Int = 1) -> Reply {
+pub fn replace_with(
+  client: TestClient,
+  id: Str,
+  payday: Str,
+  replaces: Int,
+  revision: Int = 1,
+) -> Reply {
   body = json.object().put("revision", revision).put("payday", payday).put("replaces", replaces)
   client.post("/drafts/{id}/release", body.finish())
 }

@@ -111,6 +111,15 @@ pub State is saved_state.Stored {
 
     tx.guard_rule("a new table is in force on its payday", takes_effect)
 
+    is_deliberate = releases.all_changes(before.releases, (id, _, new_release) => {
+      released = new_release else return true
+      names_what_it_replaces(before, id, released)
+    })
+
+    kept_is_deliberate =
+      tx.keeps_rule("a copy only replaces a later edition that the manager names", is_deliberate)
+    proved require kept_is_deliberate
+
     // The release finds its neighbors by these same functions, so these two rules rest on the
     // claims in timeline.stet, which say what each has to return.
     is_announced = releases.all_changes(before.releases, (id, _, new_release) => {
@@ -160,6 +169,18 @@ pub State is saved_state.Stored {
       message: "There are too many drafts. Delete one first.",
     )
   }
+}
+
+// Whether the manager named the table in force, if that's later than the one that the draft copied.
+fn names_what_it_replaces(before: State, id: Str, released: Release) -> Bool {
+  series = released.content.definition.series()
+  replaced_id = before.in_force(series, released.payday) else return true
+  copied_id = before.drafts.get(id)?.copied_from else return true
+  before.releases.get(replaced_id) is some(replaced)
+    and before.releases.get(copied_id) is some(copied)
+    and (copied.content.definition.series() != series
+      or replaced.edition <= copied.edition
+      or released.replaces == replaced.edition)
 }
 
 // Whether it compares a table that's being released with one that it replaces, or the next one.

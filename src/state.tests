@@ -13,8 +13,13 @@ fn draft_with_example(approved_by: Text?) -> Draft {
   draft
 }
 
-fn released(draft: Draft, payday: Str = "2027-04-01", edition: Int = 2) -> Frozen<Release> {
-  order = release.Order { revision: draft.revision, payday: date(payday) }
+fn released(
+  draft: Draft,
+  payday: Str = "2027-04-01",
+  edition: Int = 2,
+  replaces: Int? = none,
+) -> Frozen<Release> {
+  order = release.Order { revision: draft.revision, payday: date(payday), replaces }
   made = release.from_draft(draft, order, edition, date("2027-01-01"), "meg") catch refusal {
     panic("{refusal}")
   }
@@ -195,6 +200,25 @@ test "a new table is in force on its payday" {
   })
 
   expect broken == "a new table is in force on its payday"
+}
+
+test "a copy only replaces a later edition that the manager names" {
+  replaces: Int? = each(none, some(1), some(2), some(3))
+  older = Draft.copy_of("released", released(levy_draft("meg"), edition: 1))
+  broken = broken_rule_after(
+    state => {
+      state.drafts.insert("older", older)
+      state.releases.insert("newer", released(Draft(levy())))
+    },
+    :manager,
+    state => {
+      state.releases.insert("older", released(older, edition: 3, replaces: replaces))
+      add_notice(edit state, "newer", "older")
+    },
+  )
+
+  unnamed = "a copy only replaces a later edition that the manager names"
+  expect broken == if replaces == 2 { none } else { some(unnamed) }
 }
 
 test "a notice never changes" {
