@@ -33,6 +33,7 @@
     even past the last column.
 15. For any wage paid, even outside the table, a clerk who follows the page and gets a deduction gets
     the one that a lookup gives. Older tables that charge wages that owe nothing are the exception.
+16. A copy never replaces a later edition of its table unless the manager names that edition.
 
 ## Other rules
 - A formula's amounts are for one pay period, and aren't scaled from a year. Each period has its own table.
@@ -68,6 +69,9 @@
   with the same old and new deduction in a column are one change, even across rows.
 - A release names the draft's revision, and is refused if the definition has been saved again since.
   Between specialists, the last save wins.
+- A release replaces just the table that's in force on its payday. So a copy needs no `replaces` for a
+  later edition that only begins afterward, or that has already given way by then. A copy's name and
+  period count as they are when it's released. A null `replaces` counts as none.
 - An example that isn't approved never blocks a release. An approved one counts even if the table has
   no row for its wage or no column for its dependants, and stays approved when the formula is revised
   or the table is copied.

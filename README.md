@@ -114,6 +114,21 @@ error, or charges a wage that owes nothing, a lookup gets 422 `dependants_out_of
 line after the shortcut says above which wage to ask us instead. That's the table's last wage, or a lower
 one if the table may have such wages.
 
+### Releasing an older copy
+A copy lacks any correction that came after its table. So its release gets 409 `stale_copy`, and changes
+nothing, if the table in force on the chosen payday is a later edition than the one that was copied. The
+message names that edition. A manager who means to replace it says so:
+
+```sh
+older=$(staff -X POST $api/tables/$id/drafts | field id)
+staff $api/drafts/$older/release --json '{"revision": 1, "payday": "2040-01-20"}'
+staff $api/drafts/$older/release --json '{"revision": 1, "payday": "2040-01-20", "replaces": 2}'
+```
+
+A draft that's no copy, or whose name or period differs from the copied table's, needs no `replaces`. For
+any draft, one that isn't the edition in force on that payday gets `stale_copy`. Every other refusal comes
+first. A table keeps its `replaces`, so once one is used, an earlier build won't start on the data.
+
 ### Routes
 | Who | Route | What it does |
 |-|-|-|
@@ -160,6 +175,9 @@ Send an `Idempotency-Key` header to make a write safe to retry.
 - A new table's rows take nothing from a wage that owes nothing.
 - A table is released for a payday after the bureau's today. Working out today's date in the bureau's
   time zone is only tested.
+- If the table in force on a copy's payday is a later edition of the table that it copied, the copy is
+  only released with that edition as its `replaces`. That other releases go through, and that any wrong
+  `replaces` is refused, is only tested.
 - Once it's saved, a table or a notice never changes.
 - Only a manager or the admin releases a table, or adds, edits or removes an approval. A draft that a
   specialist starts has no approvals, or just those of the table that it copies. Signing in, and so

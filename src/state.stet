@@ -176,11 +176,10 @@ fn names_what_it_replaces(before: State, id: Str, released: Release) -> Bool {
   series = released.content.definition.series()
   replaced_id = before.in_force(series, released.payday) else return true
   copied_id = before.drafts.get(id)?.copied_from else return true
-  before.releases.get(replaced_id) is some(replaced)
-    and before.releases.get(copied_id) is some(copied)
-    and (copied.content.definition.series() != series
-      or replaced.edition <= copied.edition
-      or released.replaces == replaced.edition)
+  replaced = before.releases.get(replaced_id) else return false
+  if released.replaces == replaced.edition { return true }
+  before.releases.get(copied_id) is some(copied)
+    and (copied.content.definition.series() != series or replaced.edition <= copied.edition)
 }
 
 // Whether it compares a table that's being released with one that it replaces, or the next one.

@@ -5,6 +5,7 @@ import server/saved_state { Tx }
 import server/verbs { Verbs }
 import /src/access { Manager }
 import /src/calendar
+import /src/draft { Draft }
 import /src/notice { Notice, Reason }
 import /src/release { Order, Refusal, Release }
 import /src/state { State, database }
@@ -34,11 +35,33 @@ fn release_draft(caller: Manager, request: Request, id: Str, order: Order) -> Re
       fail explain(refusal)
     }
 
+    current = state.edition_in_force(draft.definition.series(), order.payday)
+    if is_out_of_date(state, draft, order, current) { fail stale_copy(current) }
+
     announce(edit state, edit tx, id, released, order.reason)
     state.drafts.remove(id)
     state.releases.insert(id, Frozen.of(released))
     Created(tables.summary(id, released)).respond()
   })
+}
+
+// A copy lacks any correction that came after its table, so a manager has to mean to undo one.
+// `current` is the edition that the release would replace.
+fn is_out_of_date(state: State, draft: Draft, order: Order, current: Int?) -> Bool {
+  if order.replaces is not none { return order.replaces != current }
+  copied = state.release(draft.copied_from else return false)
+  copied.content.definition.series() == draft.definition.series()
+    and current is some(edition)
+    and edition > copied.edition
+}
+
+fn stale_copy(current: Int?) -> error.Error {
+  edition =
+    current else return error.conflict("No edition is in force on that payday.", code: "stale_copy")
+  error.conflict(
+    "On that payday, edition {edition} is in force. To replace it, name it in `replaces`.",
+    code: "stale_copy",
+  )
 }
 
 // Call this before the release is saved, while the table that it replaces is still in force.
