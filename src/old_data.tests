@@ -10,7 +10,7 @@ import ./access { Role }
 import ./draft { Draft }
 import ./main
 import ./samples { date, income_tax, table_of }
-import ./scenes { release_for, session }
+import ./scenes { release_for, session, staff_path }
 import ./state { State, database }
 
 const saved_files = embed "old_data/"
@@ -108,6 +108,14 @@ test "releasing a copy mends an old table from its payday on, with a notice" wit
       == `{"from":0,"to":25002,"old_deduction":1000,"new_deduction":0,"difference":-1000}`
     expect notice.json_at("changes.1")
       == `{"from":25003,"to":30002,"old_deduction":1000,"new_deduction":2001,"difference":1001}`
+  })
+}
+
+test "a new admin can dismiss one that an earlier build added" with scenarios {
+  with_old_data(() => {
+    bo = session("bo")
+    expect bo.delete(staff_path(bo, "ada")).status() == 204
+    expect bo.get("/staff").json_at("items.0.disabled") == "true"
   })
 }
 

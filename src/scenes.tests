@@ -1,7 +1,7 @@
 // Helpers for the tests that run the real server on a simulated network, disk and clock. A scene
 // starts on 2027-03-01, just after 09:00 UTC.
 import json
-import server/scenarios { Reply, TestClient, anonymous, as_user }
+import server/scenarios { Reply, TestClient, anonymous, as_user, start }
 import ./definition { Definition }
 import ./main
 
@@ -21,6 +21,20 @@ pub fn session(name: Str) -> TestClient {
 }
 
 pub fn admin() -> TestClient { session("ada") }
+
+pub fn restart_with_admin(name: Str) {
+  start(["ADMIN_NAME={name}", "ADMIN_PASSWORD={name} password"])
+}
+
+// Returns the path with which to disable someone.
+pub fn staff_path(client: TestClient, name: Str) -> Text {
+  staff = client.get("/staff")
+  for at in 0..staff.int_at("items.size") {
+    if staff.text_at("items.{at}.name") == name { return "/staff/{staff.text_at("items.{at}.id")}" }
+  }
+
+  panic("nobody has that name")
+}
 
 pub fn hire(client: TestClient, name: Str, role: Str) -> Reply {
   body = json.object().put("name", name).put("password", "{name} password").put("role", role)
