@@ -1,4 +1,4 @@
-import server/scenarios { anonymous, start }
+import server/scenarios { TestClient, anonymous, start }
 import /src/samples { tax }
 import /src/scenes {
   admin, hire, manager, new_draft, new_example, publish, restart_with_admin, session, staff_path,
@@ -62,6 +62,66 @@ test "a new admin can dismiss the one before, who can't come back" {
     restart_with_admin("ivy")
     expect session("ivy").delete(eve_path).status() == 204
   })
+}
+
+type Who = ada | eve | ivy | meg
+type Event = restart_as(Who) | hire_manager(Who) | dismiss(Who, Who)
+type Events = List<Event> where it.size <= 12
+
+// The tests keep these in the order that people joined, and know nothing of ranks.
+data Person { who: Who, is_admin: Bool, client: TestClient, is_dismissed: Bool = false }
+
+fn try_dismissing(edit people: List<Person>, by: Int, whom: Int, path: Str) {
+  is_allowed = people[by].is_admin and (whom < by or not people[whom].is_admin)
+  status = if people[by].is_dismissed { 401 } else if is_allowed { 204 } else { 403 }
+  expect people[by].client.delete(path).status() == status
+  if status == 204 { people[whom].is_dismissed = true }
+}
+
+fn play(events: [Event]) {
+  with_server(() => {
+    var people: List<Person> = [Person { who: :ada, is_admin: true, client: admin() }]
+    for event in events {
+      // Nobody can dismiss the newest admin, so the bureau is never left without one.
+      newest = copy (people.last_where(person => person.is_admin) else panic("ada is one")).client
+      match event {
+        :restart_as(who) => {
+          restart_with_admin(who.name)
+          if not people.any(person => person.who == who) {
+            people.push(Person { who, is_admin: true, client: session(who.name) })
+          }
+        }
+        :hire_manager(who) => if hire(newest, who.name, "manager").status() == 201 {
+          people.push(Person { who, is_admin: false, client: session(who.name) })
+        }
+        :dismiss(actor, target) => {
+          by = people.find_where(person => person.who == actor) else continue
+          whom = people.find_where(person => person.who == target) else continue
+          try_dismissing(edit people, by, whom, staff_path(newest, target.name))
+        }
+      }
+
+      staff = newest.get("/staff")
+      expect staff.int_at("items.size") == people.size
+      for at, person in people {
+        expect staff.text_at("items.{at}.role") == if person.is_admin { "admin" } else { "manager" }
+        expect person.client.get("/drafts").status() == if person.is_dismissed { 401 } else { 200 }
+      }
+    }
+  })
+}
+
+test "after any restarts, an admin can dismiss just the staff and the earlier admins" (
+  events: Events,
+) {
+  set_time_limit(5m)
+  play(events)
+}
+
+test "the same holds for each pair of three admins, whichever name the server was last given" {
+  admins = [Who.ada, Who.eve, Who.ivy]
+  (last, by, whom) = (each(admins), each(admins), each(admins))
+  play([:restart_as(:eve), :restart_as(:ivy), :restart_as(last), :dismiss(by, whom)])
 }
 
 test "a new ADMIN_PASSWORD doesn't change an existing admin's password" {
