@@ -34,6 +34,8 @@
 15. For any wage paid, even outside the table, a clerk who follows the page and gets a deduction gets
     the one that a lookup gives. Older tables that charge wages that owe nothing are the exception.
 16. A copy never replaces a later edition of its table unless the manager names that edition.
+17. An admin can disable any admin who was added before them, unless an earlier build added both. Nobody
+    can disable themselves or a later admin, and no restart brings a disabled admin back.
 
 ## Other rules
 - A formula's amounts are for one pay period, and aren't scaled from a year. Each period has its own table.
@@ -79,7 +81,7 @@
   draft and the copies of its table, and not a new draft with the same name and period.
 - Staff are trusted, so nobody has a quota of drafts. Any of them may delete a draft that has no
   approvals, but a copy that has some takes a manager, as any such draft does.
-- A manager can do all that a specialist can, and the admin all that a manager can.
+- A manager can do all that a specialist can, and an admin all that a manager can.
 - Released tables, their formulas and notices are public. Who released a table isn't.
 - A table keeps its draft's id, which shows when that draft was started.
 - The limits are 10,000 rows in a table, however many columns it has, 50 rates, 50 allowances, 200

@@ -129,6 +129,19 @@ A draft that's no copy, or whose name or period differs from the copied table's,
 any draft, one that isn't the edition in force on that payday gets `stale_copy`. Every other refusal comes
 first. A table keeps its `replaces`, so once one is used, an earlier build won't start on the data.
 
+### Replacing an admin
+1. Restart the server with an `ADMIN_NAME` that no account has ever had, and its `ADMIN_PASSWORD`.
+2. Log in as the new admin, and find the old one's id with `GET /staff`.
+3. Send `DELETE /staff/:id`. That ends their sessions and keeps them out. Their tables and approvals stay.
+4. Disable any other account whose password they may know, such as one that they added.
+
+An admin can disable any admin who was added before them. Disabling oneself or a later admin gets 403
+`outranked`. Admins that an earlier build added can't disable each other, so add a new one to do that.
+
+**A new `ADMIN_PASSWORD` doesn't change an existing admin's password.** They do that with `POST /password`,
+and one who has lost theirs has to be replaced. Nor does restarting with a name that's in use bring back
+a disabled admin, or make anyone else an admin.
+
 ### Routes
 | Who | Route | What it does |
 |-|-|-|
@@ -142,7 +155,7 @@ first. A table keeps its `replaces`, so once one is used, an earlier build won't
 | | `POST /tables/:id/drafts` | Copies a table and its examples, to correct it |
 | Managers | `POST /drafts/:id/examples/:example_id/approve` | Approves an example |
 | | `POST /drafts/:id/release` | Turns the draft into a table with the same id |
-| The admin | `GET`, `POST /staff`; `DELETE /staff/:id` | Adds (`name`, `password`, `role`) and disables a `specialist` or `manager` |
+| Admins | `GET`, `POST /staff`; `DELETE /staff/:id` | Adds (`name`, `password`, `role`) a `specialist` or `manager`, and disables one of those or an earlier admin |
 
 A row that covers a wage that owes nothing deducts 0 in that column, which can take more rows. A row may
 still deduct more than its lowest wages. The table and its notices then have a `warning` to deduct
@@ -179,7 +192,7 @@ Send an `Idempotency-Key` header to make a write safe to retry.
   only released with that edition as its `replaces`. That other releases go through, and that any wrong
   `replaces` is refused, is only tested.
 - Once it's saved, a table or a notice never changes.
-- Only a manager or the admin releases a table, or adds, edits or removes an approval. A draft that a
+- Only a manager or an admin releases a table, or adds, edits or removes an approval. A draft that a
   specialist starts has no approvals, or just those of the table that it copies. Signing in, and so
   finding the caller's role, is only tested.
 - A release gets notices that compare it with the table that was in force on its payday, the one in
@@ -215,6 +228,9 @@ Send an `Idempotency-Key` header to make a write safe to retry.
 - No public reply or refusal about tables, notices or lookups depends on a draft, a worked example or
   who released a table. For `GET /tables`, that's proved of drafts and of each item, and the order and
   paging are only tested. The proof says nothing of timing or of how ids are made.
+
+**Admins:** the rank that's worked out for a new admin is above every account's. That they're given it, and
+so who can disable whom, is only tested.
 
 **A page's text is only tested.** That covers writing the amounts, laying out the lines, and which
 tables a route prints. It also covers the words and the figures in the lines at the top, such as the

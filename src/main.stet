@@ -51,7 +51,9 @@ fn main() {
   // Check the settings first, since opening the data may upgrade it, and that can't be undone.
   http_config.validate(host)
   with settings.Given = settings.give(time_zone), saved_state.Store = database.open() {
-    members.add_admin_from_env("ADMIN_NAME", "ADMIN_PASSWORD", database, role: Role.admin.rank)
+    // This leaves an account that already has the name as it is.
+    rank = access.rank_for_new_admin(database.members().list().items)
+    members.add_admin_from_env("ADMIN_NAME", "ADMIN_PASSWORD", database, role: rank)
     cores.each(config.core_count(port), _ => {
       http.serve(
         host,

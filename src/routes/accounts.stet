@@ -2,7 +2,7 @@
 import json { Json }
 import server/account { Password }
 import server/http { Anyone, Created, NoLimit, Reply, Request, Response, SignedIn }
-import server/members
+import server/members { Member }
 import server/verbs { Verbs }
 import /src/access { Manager, Role }
 import /src/state { database }
@@ -20,9 +20,15 @@ pub fn add_routes(edit router: http.Router<Text>) {
   })
 }
 
+// Every admin's replies have the same `role`, whatever their rank among the admins.
+fn shown(member: Member) -> Member {
+  Member { ..member, role: access.role_with_rank(member.role).rank }
+}
+
 // server/members limits this itself.
 fn log_in(_: Anyone<NoLimit>, request: Request) -> Response {
-  members.log_in_by_name(request, database)
+  login = members.login_in(request, "name")
+  members.log_in(request, login, database, (_, member) => shown(member).to_response())
 }
 
 fn log_out(caller: SignedIn<Text>, request: Request) -> Response {
@@ -38,7 +44,7 @@ fn change_password(caller: SignedIn<Text>, request: Request, change: PasswordCha
     change.old_password,
     change.new_password,
     database,
-    (_, member) => { http.json_of(200, member) },
+    (_, member) => { http.json_of(200, shown(member)) },
   )
 }
 
@@ -55,7 +61,7 @@ fn list_staff(caller: Manager) -> StaffList {
   StaffList { items }
 }
 
-// Admins can't disable each other, so one that was added here could never be dismissed.
+// Only the operator adds an admin, who then outranks the others.
 type GivenRole = Role where it is not :admin, "must be specialist or manager"
 
 data NewStaff is Json { name: Text, password: Text, role: GivenRole }

@@ -1,8 +1,9 @@
+import tasks
 import server/scenarios { TestClient, anonymous, start }
 import /src/samples { tax }
 import /src/scenes {
-  admin, hire, manager, new_draft, new_example, publish, restart_with_admin, session, staff_path,
-  specialist, with_server,
+  admin, hire, manager, new_draft, new_example, publish, release_for, restart_with_admin, session,
+  staff_path, specialist, with_server,
 }
 
 with scenarios
@@ -122,6 +123,36 @@ test "the same holds for each pair of three admins, whichever name the server wa
   admins = [Who.ada, Who.eve, Who.ivy]
   (last, by, whom) = (each(admins), each(admins), each(admins))
   play([:restart_as(:eve), :restart_as(:ivy), :restart_as(last), :dismiss(by, whom)])
+}
+
+test "a later admin's replies have the same role as the first one's" {
+  with_server(() => {
+    restart_with_admin("eve")
+    for name in ["ada", "eve"] {
+      login = anonymous().post("/login", "name={name}&password={name}+password", :form)
+      change =
+        json.object().put("old_password", "{name} password").put("new_password", "a new password")
+      expect login.int_at("role") == 2
+      expect session(name).post("/password", change.finish()).int_at("role") == 2
+    }
+  })
+}
+
+test "an admin who's dismissed while releasing a table either releases it or changes nothing" {
+  with_server(() => {
+    ada = admin()
+    id = new_draft(ada, tax())
+    restart_with_admin("eve")
+    eve = session("eve")
+    path = staff_path(eve, "ada")
+    replies = simulate(only: [], () => tasks.map_index(2, at => {
+      if at == 0 { release_for(ada, id, "2040-01-06") } else { eve.delete(path) }
+    }))
+
+    expect replies[1].status() == 204 and ada.get("/drafts").status() == 401
+    expect replies[0].status() is 201 | 401 | 403
+    expect anonymous().get("/tables").int_at("items.size") == Int(replies[0].status() == 201)
+  })
 }
 
 test "a new ADMIN_PASSWORD doesn't change an existing admin's password" {
