@@ -1,16 +1,18 @@
 import json
 import server/scenarios { anonymous }
 import ./definition { Definition }
+import ./formula { Rate, Rounding }
 import ./money { WageRange }
 import ./samples { capped_levy, family_tax, flat_tax, income_tax, tax, with_dependants }
-import ./scenes { manager, new_draft, publish, release_for, with_server }
+import ./scenes { copy_of, manager, new_draft, publish, release_for, with_server }
 
 expect [0, 5, -5, 123_456_789].map(amount) == ["0.00", "0.05", "-0.05", "1,234,567.89"]
 
-fn latest_notice() -> Text {
-  id = anonymous().get("/corrections").text_at("items.0.id")
-  anonymous().get("/corrections/{id}/print").body
+fn latest_notice_path() -> Text {
+  "/corrections/{anonymous().get("/corrections").text_at("items.0.id")}"
 }
+
+fn latest_notice() -> Text { anonymous().get("{latest_notice_path()}/print").body }
 
 test "a table and its correction are printed" with scenarios {
   with_server(() => {
@@ -201,6 +203,73 @@ test "a notice says so if nothing changed" with scenarios {
     meg = manager("meg")
     for _ in 0..2 { _ = publish(meg, tax(), "2027-04-02") }
     expect latest_notice().ends_with("\nNo deduction has changed.\n")
+  })
+}
+
+fn mentions_old_allowance() -> Bool {
+  (has_field, has_line) = (
+    anonymous().get(latest_notice_path()).contains("dependant_allowance"),
+    latest_notice().contains("The amount to take off"),
+  )
+  expect has_field == has_line
+  has_field
+}
+
+test "a notice says so if just the allowance for dependants changed" with scenarios {
+  with_server(() => {
+    meg = manager("meg")
+    var levy = flat_tax(10, 20_000, 30_000, permitted_error: 500)
+    levy.formula.rates = [Rate { above: 0, percent: 10 }, Rate { above: 20_000, percent: 40 }]
+    levy.formula.rounding = Rounding { step: 100, mode: :down }
+    second = copy_of(meg, publish(meg, with_dependants(levy, 7_100, up_to: 1), "2040-01-06"))
+    _ = meg.put("/drafts/{second}", json.encode(with_dependants(levy, 7_200, up_to: 1)))
+    expect release_for(meg, second, "2040-01-13", revision: 2).status() == 201
+
+    question = "/lookup?name=tax&period=weekly&wage=29900&dependants=2&payday=2040-01"
+    expect ["06", "13"].map(day => anonymous().get("{question}-{day}").int_at("deduction"))
+      == [1_650, 1_350]
+    expect latest_notice() == """
+      Correction issued 2027-03-01: tax, weekly pay, edition 2
+      This replaces edition 1 for paydays from 2040-01-13.
+      For each dependant over 1, take 72.00 off the wage (stop at 0.00), and use column 1.
+      If the wage paid is over 300.00, with more than 1 dependant, ask us instead.
+      The amount to take off was 71.00, so work out again each deduction for more than 1 dependant.
+
+      No deduction in the printed columns has changed.
+
+      """
+
+    shown = anonymous().get(latest_notice_path())
+    expect shown.json_at("changes") == "[]"
+    expect shown.json_at("dependant_allowance") == `{"old":7100,"new":7200}`
+    expect not anonymous().get("/corrections").contains("dependant_allowance")
+
+    expect release_for(meg, copy_of(meg, second), "2040-01-20").status() == 201
+    expect not mentions_old_allowance()
+    expect latest_notice().ends_with("ask us instead.\n\nNo deduction has changed.\n")
+  })
+}
+
+test "a notice gives the old allowance only if both its tables have one, and they differ"
+    with scenarios {
+  with_server(() => {
+    meg = manager("meg")
+    for definition in [income_tax(), family_tax()] { _ = publish(meg, definition, "2040-01-06") }
+    expect not mentions_old_allowance()
+
+    _ = publish(meg, with_dependants(income_tax(), 7_500, up_to: 3), "2040-01-06")
+    expect anonymous().get(latest_notice_path()).json_at("dependant_allowance")
+      == `{"old":7000,"new":7500}`
+    expect latest_notice().lines()[3..6] == [
+      "If the wage paid is over 600.00, with more than 3 dependants, ask us instead.",
+      "The amount to take off was 70.00, so work out again each deduction for more than 3 dependants.",
+      "",
+    ]
+
+    for definition in [with_dependants(income_tax(), 7_500, up_to: 1), income_tax()] {
+      _ = publish(meg, definition, "2040-01-06")
+      expect not mentions_old_allowance()
+    }
   })
 }
 
