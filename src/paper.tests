@@ -2,13 +2,14 @@
 import server/scenarios { anonymous }
 import ./definition { Definition }
 import ./draft { Draft }
-import ./formula { Allowance, DependantAllowance, Formula, Percent, Rate }
+import ./formula { Allowance, DependantAllowance, Formula, LastColumn, Percent, Rate }
 import ./money { Cents, WageRange, max_cents }
 import ./notice { Notice }
 import ./printing { notice_page, table_page }
 import ./release { Order, Release }
 import ./samples {
-  Sketch, capped_levy, date, family_tax, flat_tax, rounded_levy, table_of, tax, with_dependants,
+  Sketch, Tiny, capped_levy, date, family_tax, flat_tax, rounded_levy, table_of, tax,
+  with_dependants,
 }
 import ./scenes { manager, publish, with_server }
 import ./wage_table { Row, WageTable }
@@ -57,8 +58,11 @@ fn read_rows(page: Str) -> List<Row> {
 
 data Amendment { dependants: Int, from: Int, to: Int, was: Int?, now: Int? }
 
+fn says_nothing_changed(page: Str) -> Bool { page.ends_with("\n\nNo deduction has changed.\n") }
+
 fn read_amendments(page: Str, has_dependants: Bool) -> List<Amendment> {
-  if page.ends_with("\n\nNo deduction has changed.\n") { return [] }
+  if says_nothing_changed(page) { return [] }
+  if page.ends_with("\n\nNo deduction in the printed columns has changed.\n") { return [] }
   var headings: List<Text> = ["Wage from", "Wage to", "Was", "Now", "Change"]
   if has_dependants { headings.insert(0, "Dependants") }
   read_columns(page, headings).map(line => {
@@ -96,6 +100,13 @@ fn read_shortcut(page: Str) -> Shortcut? {
     column: column?.strip_suffix(".")?.to_int() else panic("that isn't a column"),
     ask_above: read_cents(limit.cut_text(", with more than {over} dependant").0),
   }
+}
+
+// Returns the old amount to take off, and the number of dependants above which it mattered.
+fn read_old_allowance(page: Str) -> (Int, Int)? {
+  line = try page.cut_text("ask us instead.\nThe amount to take off was ").1
+  (was, rest) = line.cut_text(", so work out again each deduction for more than ")
+  (read_cents(was), (rest else "").cut(' ').0.to_int() else panic("that isn't a number"))
 }
 
 fn listed(rows: [Row], wage: Int, dependants: Int) -> Int? {
@@ -153,6 +164,15 @@ fn check_notice_page(page: Str, old_page: Str, new_page: Str) {
   expect warns(page) == (warns(new_page) and not amendments.is_empty())
   expect read_shortcut(page) == read_shortcut(new_page)
 
+  // If the reader has to take off another amount, they're told, and never that nothing has changed.
+  if read_shortcut(old_page) is some(was)
+      and read_shortcut(new_page) is some(now)
+      and was.take_off != now.take_off {
+    expect read_old_allowance(page) == (was.take_off, now.over) and not says_nothing_changed(page)
+  } else {
+    expect read_old_allowance(page) is none and says_nothing_changed(page) == amendments.is_empty()
+  }
+
   // All three pages say the same of each wage from one of these up to the next.
   edges = (before + after).flat_map(row => [Int(row.from), row.to + 1])
     + amendments.flat_map(amendment => [amendment.from, amendment.to + 1])
@@ -186,6 +206,16 @@ fn check_pages(first: Definition, second: Definition) {
 
 test "small tables and their notice read back" (first: Sketch, second: Sketch) {
   check_pages(first.definition(), second.definition())
+}
+
+test "a notice reads back if at most the allowance for dependants is new" (
+  sketch: Sketch,
+  was: Tiny,
+  now: Tiny,
+  up_to: LastColumn,
+) {
+  definition = sketch.definition()
+  check_pages(with_dependants(definition, was, up_to), with_dependants(definition, now, up_to))
 }
 
 type Digits = Int where 0 <= it <= 11

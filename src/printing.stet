@@ -121,6 +121,17 @@ pub fn table_page(released: Release, replacement: Frozen<Release>?) -> Text {
   page(heading, released.content, columns(row_lines(released.content)))
 }
 
+// Whether every lookup that both tables answer gets the same deduction.
+spec fn deduct_alike(before: WageTable, after: WageTable) -> Bool {
+  every wage: Cents {
+    every dependants: Dependants {
+      if before.look_up(wage, dependants) is some(was) and after.look_up(wage, dependants) is some(now) {
+        was.deduction == now.deduction
+      }
+    }
+  }
+}
+
 // `replacement` is the table that replaces `after` in its turn.
 pub fn notice_page(
   notice: Notice,
@@ -140,6 +151,10 @@ pub fn notice_page(
         )
       )
     ) and (result.contains(warning) or not could_take_too_much(after.content))
+  }
+
+  claim if changes.between(before.content, after.content).is_empty() and result.ends_with(no_change) {
+    deduct_alike(before.content, after.content)
   }
 
   var heading = "Correction issued {notice.issued_on}: {title(after)}\n"
