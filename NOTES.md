@@ -1,9 +1,7 @@
 # Notes
 
 ## Open questions
-1. Should a notice say that the shortcut has changed? It compares just the printed columns, as the
-   ticket says. So it can say "No deduction has changed" when a new allowance for dependants changes
-   only what's past the last column.
+None.
 
 ## Rules that must always hold
 1. Every whole-cent wage in a table's range is in exactly one row.
@@ -36,6 +34,8 @@
 16. A copy never replaces a later edition of its table unless the manager names that edition.
 17. An admin can disable any admin who was added before them, unless an earlier build added both. Nobody
     can disable themselves or a later admin, and no restart brings a disabled admin back.
+18. A notice says "No deduction has changed" only if every lookup that both its tables answer gets the
+    same deduction.
 
 ## Other rules
 - A formula's amounts are for one pay period, and aren't scaled from a year. Each period has its own table.
@@ -69,6 +69,8 @@
 - A notice compares the rows as they're printed, column by column, and includes wages and columns that
   only one of its tables has. Changes are in order of dependants, and then of wage. Neighboring wages
   with the same old and new deduction in a column are one change, even across rows.
+- A notice gives the old allowance for dependants whenever the two differ, even if no lookup's answer
+  does. That line comes before any warning.
 - A release names the draft's revision, and is refused if the definition has been saved again since.
   Between specialists, the last save wins.
 - A release replaces just the table that's in force on its payday. So a copy needs no `replaces` for a

@@ -106,7 +106,12 @@ curl -s "$api/lookup?name=income-tax&period=weekly&payday=2040-02-03&wage=60000&
 ```
 
 A paid wage outside the table gets 422 `wage_out_of_range`, and a reduced one 422
-`dependants_out_of_range`. A notice's changes compare just the printed columns.
+`dependants_out_of_range`.
+
+A notice's changes compare just the printed columns. If both its tables have the option and the allowance
+differs, its own JSON has `"dependant_allowance": {"old": 7000, "new": 7500}`. Its page then gives the old
+amount, and says to work out again each deduction past the last column. If it lists no change, it ends
+"No deduction in the printed columns has changed."
 
 **The shortcut doesn't suit every formula.** It can take too much from a wage over the `wage_cap`, and
 too little if the formula rounds up to the whole reduced wage. Where that's outside the permitted
@@ -221,6 +226,9 @@ Send an `Idempotency-Key` header to make a write safe to retry.
   printed page then has it too, unless it's a notice with no changes.
 - A page is made from a line for each row or change, with the figures in the order of the headings. If
   its table has the option, it has a line for the shortcut, and one on when to ask us.
+- A notice that lists no change only ends "No deduction has changed" if every lookup that both its tables
+  answer gets the same deduction. A manager's reason is printed as it was written. The line that gives
+  the old allowance, and the figures in `dependant_allowance`, are only tested.
 - Whenever a lookup is answered, a clerk who follows the table's rows, shortcut and warning gets the
   same deduction.
 - For any wage paid, even outside the table, if the clerk gets a deduction then a lookup is answered too,

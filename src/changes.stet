@@ -29,6 +29,21 @@ pub fn shows_dependants(before: WageTable, after: WageTable) -> Bool {
   before.has_dependants() or after.has_dependants()
 }
 
+// This alters deductions past the last column, which no Change covers.
+pub data AllowanceChange { was: Cents, now: Cents }
+
+pub AllowanceChange is Json {
+  was as "old"
+  now as "new"
+}
+
+// Returns none unless both tables have an allowance for dependants, and the two differ.
+pub fn allowance_change(before: WageTable, after: WageTable) -> AllowanceChange? {
+  was = try before.definition.formula.dependants?.allowance
+  now = try after.definition.formula.dependants?.allowance
+  if was == now { none } else { AllowanceChange { was, now } }
+}
+
 pub spec fn listed(content: WageTable, wage: Cents, dependants: Dependants) -> Cents? {
   content.row_for(wage)?.deductions.get(dependants)
 }

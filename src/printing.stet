@@ -7,6 +7,8 @@ import ./notice { Notice }
 import ./release { Release }
 import ./wage_table { Row, WageTable }
 
+part proofs/printing
+
 type Amount = Decimal(2)
 
 fn amount(cents: Int) -> Text { Amount.units(cents).text().with_commas() }
@@ -125,7 +127,8 @@ pub fn table_page(released: Release, replacement: Frozen<Release>?) -> Text {
 spec fn deduct_alike(before: WageTable, after: WageTable) -> Bool {
   every wage: Cents {
     every dependants: Dependants {
-      if before.look_up(wage, dependants) is some(was) and after.look_up(wage, dependants) is some(now) {
+      if before.look_up(wage, dependants) is some(was)
+          and after.look_up(wage, dependants) is some(now) {
         was.deduction == now.deduction
       }
     }
@@ -141,7 +144,13 @@ pub fn notice_page(
 ) -> Text {
   claim result.contains(shortcut_lines(after.content))
   claim if changes.between(before.content, after.content).is_empty() {
-    result.ends_with(no_change)
+    result.ends_with(
+      if changes.allowance_change(before.content, after.content) is none {
+        no_change
+      } else {
+        no_printed_change
+      }
+    )
   } else {
     result.ends_with(
       columns(
@@ -153,23 +162,51 @@ pub fn notice_page(
     ) and (result.contains(warning) or not could_take_too_much(after.content))
   }
 
-  claim if changes.between(before.content, after.content).is_empty() and result.ends_with(no_change) {
+  claim if changes.between(before.content, after.content).is_empty()
+      and result.ends_with(no_change) {
     deduct_alike(before.content, after.content)
   }
 
-  var heading = "Correction issued {notice.issued_on}: {title(after)}\n"
-  heading.add("This replaces edition {before.edition} for paydays from {after.payday}.\n")
-  heading.add(replacement_line(replacement))
-  if not notice.reason.is_blank() { heading.add("{notice.reason}\n") }
-  heading.add(shortcut_lines(after.content))
-
+  heading = notice_heading(notice, before, after, replacement)
   found = changes.between(before.content, after.content)
-  if found.is_empty() { return "{heading}{no_change}" }
+  if found.is_empty() {
+    if changes.allowance_change(before.content, after.content) is not none {
+      proof endings_differ("{heading}{no_printed_change}")
+      return "{heading}{no_printed_change}"
+    }
+
+    proof same_figures_deduct_alike(before.content, after.content)
+    return "{heading}{no_change}"
+  }
+
   shows_dependants = changes.shows_dependants(before.content, after.content)
   page(heading, after.content, columns(change_lines(found, shows_dependants)))
 }
 
 const no_change = "\nNo deduction has changed.\n"
+const no_printed_change = "\nNo deduction in the printed columns has changed.\n"
+
+fn notice_heading(
+  notice: Notice,
+  before: Release,
+  after: Release,
+  replacement: Frozen<Release>?,
+) -> Text {
+  claim result.contains(shortcut_lines(after.content))
+
+  var heading = "Correction issued {notice.issued_on}: {title(after)}\n"
+  heading.add("This replaces edition {before.edition} for paydays from {after.payday}.\n")
+  heading.add(replacement_line(replacement))
+  if not notice.reason.is_blank() { heading.add("{notice.reason}\n") }
+  "{heading}{shortcut_lines(after.content)}{old_allowance_line(before.content, after.content)}"
+}
+
+fn old_allowance_line(before: WageTable, after: WageTable) -> Text {
+  change = changes.allowance_change(before, after) else return ""
+  most = after.definition.formula.last_column().with_noun("dependant")
+  "The amount to take off was {amount(change.was)}, "
+    + "so work out again each deduction for more than {most}.\n"
+}
 
 // The figures are those that a client will deduct from `content`.
 fn page(heading: Str, content: WageTable, figures: Str) -> Text {

@@ -5,7 +5,7 @@ import json { Json }
 import time { Date }
 import server/http { Anyone, Request, Response }
 import server/verbs { Verbs }
-import /src/changes { Change }
+import /src/changes { AllowanceChange, Change }
 import /src/formula { Dependants }
 import /src/notice { Notice }
 import /src/printing
@@ -63,6 +63,7 @@ pub data NoticeView is Json {
   summary: format.Flat<NoticeSummary>,
   new_table_replaced_by: Text?,
   changes: List<ChangeView>,
+  dependant_allowance: AllowanceChange?,
   warning: Text?,
 }
 
@@ -79,6 +80,7 @@ pub fn view(state: State, id: Str) -> NoticeView {
       and result.new_table_replaced_by == state.replacement_for(issued.new_table)
       and result.changes == changes.between(was.content, now.content)
         .map(change => change_view(change, changes.shows_dependants(was.content, now.content)))
+      and result.dependant_allowance == changes.allowance_change(was.content, now.content)
       and (result.warning is not none) == printing.could_take_too_much(now.content)
   }
 
@@ -90,6 +92,7 @@ pub fn view(state: State, id: Str) -> NoticeView {
     new_table_replaced_by: state.replacement_for(notice.new_table),
     changes: changes.between(before.content, after.content)
       .map(change => change_view(change, shows_dependants)),
+    dependant_allowance: changes.allowance_change(before.content, after.content),
     warning: printing.low_wage_warning(after.content),
   }
 }
