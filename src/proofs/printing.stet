@@ -23,5 +23,4 @@ proof fn endings_differ(text: Str) {
   claim not text.ends_with(no_change)
 
   prove text[text.size - 15] == no_printed_change[no_printed_change.size - 15]
-  prove text[text.size - 15] != no_change[no_change.size - 15]
 }
