@@ -1,5 +1,5 @@
 import tasks
-import server/scenarios { TestClient, anonymous, start }
+import server/scenarios { TestClient, anonymous, checkpoint, start }
 import /src/samples { tax }
 import /src/scenes {
   admin, hire, manager, new_draft, new_example, publish, release_for, restart_with_admin, session,
@@ -152,6 +152,20 @@ test "an admin who's dismissed while releasing a table either releases it or cha
     expect replies[1].status() == 204 and ada.get("/drafts").status() == 401
     expect replies[0].status() is 201 | 401 | 403
     expect anonymous().get("/tables").int_at("items.size") == Int(replies[0].status() == 201)
+  })
+}
+
+test "a restart only warns that there's no such admin if the name isn't a working admin's" {
+  (name, warns) = each(("ada", true), ("meg", true), ("eve", false), ("EVE", false), ("ivy", false))
+  with_server(() => {
+    _ = manager("meg")
+    for newcomer in ["eve", "ivy"] { restart_with_admin(newcomer) }
+    ivy = session("ivy")
+    expect ivy.delete(staff_path(ivy, "ada")).status() == 204
+
+    since = checkpoint()
+    restart_with_admin(name)
+    expect since.was_logged("no working admin") == warns
   })
 }
 
