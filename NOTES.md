@@ -1,7 +1,8 @@
 # Notes
 
 ## Open questions
-None.
+1. Should a manager's reason be checked? It's printed as it was written, so it could say "No deduction
+   has changed" when one has. Rule 18 is taken to be about the service's own words.
 
 ## Rules that must always hold
 1. Every whole-cent wage in a table's range is in exactly one row.
@@ -83,7 +84,8 @@ None.
   draft and the copies of its table, and not a new draft with the same name and period.
 - Staff are trusted, so nobody has a quota of drafts. Any of them may delete a draft that has no
   approvals, but a copy that has some takes a manager, as any such draft does.
-- A manager can do all that a specialist can, and an admin all that a manager can.
+- A manager can do all that a specialist can, and an admin all that a manager can. The replies to
+  a login and a new password have `role` 2 for every admin.
 - Released tables, their formulas and notices are public. Who released a table isn't.
 - A table keeps its draft's id, which shows when that draft was started.
 - The limits are 10,000 rows in a table, however many columns it has, 50 rates, 50 allowances, 200

@@ -142,6 +142,7 @@ first. A table keeps its `replaces`, so once one is used, an earlier build won't
 
 An admin can disable any admin who was added before them. Disabling oneself or a later admin gets 403
 `outranked`. Admins that an earlier build added can't disable each other, so add a new one to do that.
+Once this build has added a second admin, `GET /staff` fails in an earlier build.
 
 **A new `ADMIN_PASSWORD` doesn't change an existing admin's password.** They do that with `POST /password`,
 and one who has lost theirs has to be replaced. Nor does restarting with a name that's in use bring back
@@ -194,8 +195,8 @@ Send an `Idempotency-Key` header to make a write safe to retry.
 - A table is released for a payday after the bureau's today. Working out today's date in the bureau's
   time zone is only tested.
 - If the table in force on a copy's payday is a later edition of the table that it copied, the copy is
-  only released with that edition as its `replaces`. That other releases go through, and that any wrong
-  `replaces` is refused, is only tested.
+  only released with that edition as its `replaces`. That a copy records its table, that other releases
+  go through, and that any wrong `replaces` is refused are only tested.
 - Once it's saved, a table or a notice never changes.
 - Only a manager or an admin releases a table, or adds, edits or removes an approval. A draft that a
   specialist starts has no approvals, or just those of the table that it copies. Signing in, and so
@@ -255,6 +256,7 @@ data trust the store's library, including the order and uniqueness of its indexe
 editions are numbered, and there are at most 10,000 drafts.
 
 **Also only tested:** that each route accepts those who may use it and refuses others, the JSON, that a
-lookup refuses unknown parameters, and behavior under races, crashes and disk faults. Generated runs of releases are compared with a plain
-calendar, generated pages are read back, and the server is run with and without a secret example, and
-on tables, drafts and examples that earlier builds saved.
+lookup refuses unknown parameters, and behavior under races, crashes and disk faults. Generated runs of
+releases and copies are compared with a plain calendar, and those of restarts and dismissals with a list
+of who joined when. Generated pages are read back, and the server is run with and without a secret
+example, and on tables, drafts, examples and an admin that earlier builds saved.
