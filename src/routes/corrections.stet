@@ -67,8 +67,10 @@ pub data NoticeView is Json {
   warning: Text?,
 }
 
-fn show(_: Anyone, request: Request, id: Str) -> NoticeView {
-  database.read(request, state => view(state, id))
+// The largest notice has some 200,000 changes. Its JSON is written inside the read, which may go on
+// past the usual limit on a request's CPU time.
+fn show(_: Anyone, request: Request, id: Str) -> Response {
+  database.read(request, state => http.json_of(200, view(state, id)))
 }
 
 pub fn view(state: State, id: Str) -> NoticeView {
