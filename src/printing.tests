@@ -273,6 +273,52 @@ test "a notice gives the old allowance only if both its tables have one, and the
   })
 }
 
+test "a notice's lines come in order, and with no changes it prints no warning" with scenarios {
+  with_server(() => {
+    meg = manager("meg")
+    steep = flat_tax(100, 0, 500, permitted_error: 100)
+    _ = publish(meg, with_dependants(steep, 10, up_to: 1), "2040-01-06")
+    paths = [("2040-02-03", "The allowance has doubled."), ("2040-03-02", "   ")].map(
+      ((payday, reason)) => {
+        id = new_draft(meg, with_dependants(steep, 20, up_to: 1))
+        expect release_for(meg, id, payday, reason: reason).status() == 201
+        latest_notice_path()
+      }
+    )
+
+    expect anonymous().get("{paths[0]}/print").body == """
+      Correction issued 2027-03-01: tax, weekly pay, edition 2
+      This replaces edition 1 for paydays from 2040-02-03.
+      From 2040-03-02, this is replaced by edition 3.
+      The allowance has doubled.
+      For each dependant over 1, take 0.20 off the wage (stop at 0.00), and use column 1.
+      If the wage paid is over 5.00, with more than 1 dependant, ask us instead.
+      The amount to take off was 0.10, so work out again each deduction for more than 1 dependant.
+      If a deduction is more than the wage paid, deduct only the wage paid.
+
+      Dependants  Wage from  Wage to   Was   Now  Change
+               1       1.01     3.01  1.91  1.81   -0.10
+               1       3.02     5.00  3.91  3.81   -0.10
+
+      """
+
+    // The JSON has the blank reason and the warning, and the page has neither.
+    shown = anonymous().get(paths[1])
+    expect shown.text_at("reason") == "   "
+    expect shown.text_at("warning")
+      == "If a deduction is more than the wage paid, deduct only the wage paid."
+    expect anonymous().get("{paths[1]}/print").body == """
+      Correction issued 2027-03-01: tax, weekly pay, edition 3
+      This replaces edition 2 for paydays from 2040-03-02.
+      For each dependant over 1, take 0.20 off the wage (stop at 0.00), and use column 1.
+      If the wage paid is over 5.00, with more than 1 dependant, ask us instead.
+
+      No deduction has changed.
+
+      """
+  })
+}
+
 test "a reason can't send commands to a printer" with scenarios {
   with_server(() => {
     meg = manager("meg")

@@ -27,6 +27,11 @@ pub fn flat_tax(percent: Percent, from: Cents, to: Cents, permitted_error: Cents
   Definition { ..tax(), formula, wages: WageRange { from, to }, permitted_error }
 }
 
+// It has one row, which deducts 8,010 at 20 percent.
+pub fn narrow_levy(percent: Percent = 20) -> Definition {
+  Definition { ..flat_tax(percent, 40_000, 40_100, permitted_error: 100), name: "levy" }
+}
+
 // The first example in README.md.
 pub fn income_tax(from: Cents = 0, to: Cents = 60_000) -> Definition {
   Definition {

@@ -62,9 +62,16 @@ pub fn new_example(client: TestClient, id: Str, wage: Int, deduction: Int) -> Te
   "/drafts/{id}/examples/{client.post("/drafts/{id}/examples", body).text_at("id")}"
 }
 
-pub fn release_for(client: TestClient, id: Str, payday: Str, revision: Int = 1) -> Reply {
-  body = json.object().put("revision", revision).put("payday", payday).finish()
-  client.post("/drafts/{id}/release", body)
+pub fn release_for(
+  client: TestClient,
+  id: Str,
+  payday: Str,
+  revision: Int = 1,
+  reason: Str? = none,
+) -> Reply {
+  var body = json.object().put("revision", revision).put("payday", payday)
+  if reason is some(text) { body = body.put("reason", text) }
+  client.post("/drafts/{id}/release", body.finish())
 }
 
 pub fn replace_with(
@@ -93,6 +100,28 @@ pub fn is_stale(reply: Reply, edition: Int) -> Bool {
 // Returns the table's id.
 pub fn publish(client: TestClient, definition: Definition, payday: Str) -> Text {
   release_for(client, new_draft(client, definition), payday).text_at("id")
+}
+
+// The name and the period are those of `samples.tax`, unless they're given.
+pub fn lookup_path(
+  payday: Str,
+  wage: Int,
+  dependants: Int? = none,
+  name: Str = "tax",
+  period: Str = "weekly",
+) -> Text {
+  path = "/lookup?name={name}&period={period}&payday={payday}&wage={wage}"
+  if dependants is some(count) { "{path}&dependants={count}" } else { path }
+}
+
+pub fn ask(
+  payday: Str,
+  wage: Int,
+  dependants: Int? = none,
+  name: Str = "tax",
+  period: Str = "weekly",
+) -> Reply {
+  anonymous().get(lookup_path(payday, wage, dependants, name, period))
 }
 
 // Each notice's old and new table, in the order that they were issued.

@@ -1,5 +1,5 @@
 import tasks
-import server/scenarios { TestClient, anonymous, checkpoint, start }
+import server/scenarios { TestClient, anonymous, checkpoint, kill, start }
 import /src/samples { tax }
 import /src/scenes {
   admin, hire, manager, new_draft, new_example, publish, release_for, restart_with_admin, session,
@@ -30,6 +30,18 @@ test "a dismissed manager loses their session, and can't log in again" {
     expect admin().delete("/staff/{id}").status() == 204
     expect meg.post("/drafts", json.encode(tax())).status() == 401
     expect anonymous().post("/login", "name=meg&password=meg+password", :form).status() == 403
+  })
+}
+
+test "logging out ends just that session, even after a restart" {
+  with_server(() => {
+    sessions = [specialist("sam"), session("sam")]
+    expect sessions[0].post("/logout", "").status() == 204
+    expect sessions.map(client => client.get("/drafts").status()) == [401, 200]
+
+    kill()
+    start([])
+    expect sessions.map(client => client.get("/drafts").status()) == [401, 200]
   })
 }
 

@@ -33,6 +33,19 @@ test "a definition that makes no sense is refused" with scenarios {
   })
 }
 
+test "a formula may have 50 rates and 50 allowances, and no more" with scenarios {
+  with_server(() => {
+    (sam, body) = (specialist("sam"), json.encode(tax()))
+    (rate, allowance) = (`{"above":0,"percent":20.0000}`, `{"name":"personal","amount":20000}`)
+    for (count, status) in [(50, 201), (51, 400)] {
+      rates = List.filled_by(count, at => json.object().put("above", at).put("percent", 1).finish())
+      allowances = List.filled(count, Text(allowance))
+      expect sam.post("/drafts", body.replace(rate, rates.join(","))).status() == status
+      expect sam.post("/drafts", body.replace(allowance, allowances.join(","))).status() == status
+    }
+  })
+}
+
 test "a draft keeps its allowance for dependants, and a bad one is refused" with scenarios {
   with_server(() => {
     (sam, body) = (specialist("sam"), json.encode(family_tax()))

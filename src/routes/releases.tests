@@ -3,9 +3,9 @@ import tasks
 import server/scenarios { anonymous, kill, start, wait }
 import /src/definition { Definition }
 import /src/formula { Rate }
-import /src/samples { family_tax, flat_tax, tax, with_dependants }
+import /src/samples { family_tax, flat_tax, narrow_levy, tax, with_dependants }
 import /src/scenes {
-  copy_of, is_stale, manager, new_draft, new_example, publish, release_for, replace_with,
+  ask, copy_of, is_stale, manager, new_draft, new_example, publish, release_for, replace_with,
   replacements, specialist, with_server, with_server_in,
 }
 
@@ -181,6 +181,48 @@ test "a copy is only stale on paydays when a later edition of its own table is i
     expect release_for(meg, copies[3], "2040-04-06", revision: 2).status() == 201
 
     expect release_for(meg, new_draft(meg, levy()), "2040-04-06").int_at("edition") == 5
+  })
+}
+
+test "a stale copy is told which edition is in force, or that none is" {
+  with_server(() => {
+    meg = manager("meg")
+    table_id = publish(meg, narrow_levy(), "2040-02-03")
+    (first, second) = (copy_of(meg, table_id), copy_of(meg, table_id))
+    for id in [first, second] {
+      expect meg.get("/drafts/{id}").text_at("copied_from") == table_id
+    }
+
+    unnamed = `{"revision":1,"payday":"2040-02-03","replaces":null}`
+    expect meg.post("/drafts/{first}/release", unnamed).int_at("edition") == 2
+    for (refused, message) in [
+      (
+        meg.post("/drafts/{second}/release", unnamed),
+        "On that payday, edition 2 is in force. To replace it, name it in `replaces`.",
+      ),
+      (
+        replace_with(meg, second, "2040-01-06", replaces: 1),
+        "No edition is in force on that payday.",
+      ),
+    ] {
+      expect refused.status() == 409 and refused.text_at("error") == "stale_copy"
+      expect refused.text_at("message") == message
+    }
+
+    expect release_for(meg, second, "2040-01-06").int_at("edition") == 3
+  })
+}
+
+test "a table for a mistyped later payday comes into force, unless it's corrected too" {
+  with_server(() => {
+    meg = manager("meg")
+    for payday in ["2040-10-01", "2040-01-10"] { _ = publish(meg, narrow_levy(), payday) }
+    _ = publish(meg, narrow_levy(30), "2040-03-02")
+    expect ask("2040-09-30", 40_000, name: "levy").int_at("deduction") == 12_015
+    expect ask("2040-10-01", 40_000, name: "levy").int_at("deduction") == 8_010
+
+    _ = publish(meg, narrow_levy(30), "2040-10-01")
+    expect ask("2040-10-01", 40_000, name: "levy").int_at("deduction") == 12_015
   })
 }
 

@@ -1,7 +1,7 @@
 import server/scenarios { Reply, anonymous }
 import /src/definition { Definition }
 import /src/samples {
-  capped_levy, rounded_levy, family_tax, flat_tax, income_tax, tax, with_dependants,
+  capped_levy, rounded_levy, family_tax, flat_tax, income_tax, narrow_levy, tax, with_dependants,
 }
 import /src/scenes { manager, new_draft, publish, release_for, with_server }
 
@@ -320,6 +320,21 @@ test "a table is published with the definition that was drafted" {
   })
 }
 
+test "the period four_weekly only has a hyphen on paper" {
+  with_server(() => {
+    id = publish(manager("meg"), Definition { ..narrow_levy(), period: :four_weekly }, "2040-01-06")
+    expect anonymous().get("/tables/{id}/print").body.lines()[0]
+      == "levy, four-weekly pay, edition 1"
+    expect anonymous().get("/tables/{id}").text_at("period") == "four_weekly"
+
+    replies = ["four_weekly", "four-weekly", "weekly"].map(
+      period => scenes.ask("2040-01-06", 40_000, name: "levy", period: period)
+    )
+    expect replies.map(reply => reply.status()) == [200, 400, 404]
+    expect replies[0].int_at("deduction") == 8_010 and replies[2].text_at("error") == "no_table"
+  })
+}
+
 // Follows `next` to the end of a list, and returns one field of each item.
 fn read_pages(path: Str, limit: Int, field: Str) -> List<Text> {
   var found = List<Text>(), from = ""
@@ -345,5 +360,15 @@ test "pages of any size give each table and each notice once, in order" {
     march = publish(meg, tax(), "2027-03-05")
     expect read_pages("/tables", limit, "id") == [levy, march, april, may, may_again]
     expect read_pages("/corrections", limit, "old_table.id") == [march, april, may, april]
+  })
+}
+
+test "each list takes a limit from 1 to 200" {
+  with_server(() => {
+    meg = manager("meg")
+    for path in ["/tables", "/corrections", "/drafts"] {
+      expect [0, 1, 200, 201].map(limit => meg.get("{path}?limit={limit}").status())
+        == [400, 200, 200, 400]
+    }
   })
 }
