@@ -58,6 +58,9 @@ spec fn is_longest(definition: Definition, row: Row) -> Bool {
   }
 }
 
+// This repeats the first test above, so that it's defined for any row: the wage after a table's
+// last may be too large for Cents. Saved tables are read against both functions, and Stet can't
+// prove that they still pass if either test is dropped.
 spec fn ends_row(definition: Definition, row: Row, dependants: Dependants) -> Bool {
   if row.to >= definition.wages.to { return true }
   lowest = definition.formula.deduction(row.from, dependants)

@@ -42,19 +42,6 @@ pub fn WageTable.look_up(self, wage: Cents, dependants: Dependants) -> Lookup? {
   Lookup { row, deduction: min(listed, wage) }
 }
 
-pub proof fn one_more_dependant_never_deducts_more(
-  built: WageTable,
-  wage: Cents,
-  dependants: Dependants,
-) {
-  require 1 <= dependants <= built.definition.formula.last_column()
-  claim if built.look_up(wage, dependants) is some(more) {
-    built.look_up(wage, dependants - 1) is some(fewer)
-      and more.deduction <= fewer.deduction
-      and more.row.deductions[dependants] <= fewer.row.deductions[dependants - 1]
-  }
-}
-
 // This compares any two answers, in the columns or past them, even if one in between is refused.
 pub proof fn more_dependants_never_deduct_more(
   built: WageTable,
