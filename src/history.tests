@@ -1,11 +1,11 @@
 // Compares the server with a clerk who writes each release on a wall calendar. The clerk shares no
 // code with timeline.stet, and never compares editions.
 import json
-import server/scenarios { Reply, TestClient, anonymous, kill, start }
+import server/scenarios { TestClient, anonymous, kill, start }
 import ./definition { Definition, Period }
 import ./samples { tax }
 import ./scenes {
-  copy_of, is_stale, manager, new_draft, publish, release_for, replace_with, replacements,
+  ask, copy_of, is_stale, manager, new_draft, publish, release_for, replace_with, replacements,
   with_server,
 }
 
@@ -111,14 +111,10 @@ fn Clerk.replacement_for(self, entry: Entry) -> Text? {
   none
 }
 
-fn look_up(subject: Subject, payday: Str) -> Reply {
-  anonymous().get("/lookup?name={subject.title}&period={subject.period}&payday={payday}&wage=50000")
-}
-
 fn Clerk.check_lookups(self) {
   for subject in Subject.all {
     for day, payday in days {
-      answer = look_up(subject, payday)
+      answer = ask(payday, 50_000, name: subject.title, period: subject.period.name)
       match @calendar.get((subject, day)) {
         some(id) => expect answer.text_at("table_id") == id
         none => expect answer.text_at("error") == "no_table"
@@ -188,7 +184,8 @@ fn Clerk.check_nobody_is_stranded(self, notices: [(Text, Text)]) {
 // This asks only the server, so it holds even if the clerk has the wrong idea of a correction.
 fn check_each_changeover_is_announced(notices: [(Text, Text)]) {
   for subject in Subject.all {
-    answers = days.map(payday => look_up(subject, payday))
+    answers =
+      days.map(payday => ask(payday, 50_000, name: subject.title, period: subject.period.name))
     used =
       answers.filter(answer => answer.status() == 200).map(answer => answer.text_at("table_id"))
     for at in 1..used.size {

@@ -6,7 +6,8 @@ import server/scenarios { Reply, TestClient, anonymous }
 import server/two_worlds
 import ./samples { tax, with_dependants }
 import ./scenes {
-  admin, manager, new_draft, new_example, publish, release_for, session, specialist, with_server,
+  admin, lookup_path, manager, new_draft, new_example, publish, release_for, session, specialist,
+  with_server,
 }
 
 with scenarios
@@ -43,8 +44,8 @@ fn set_up_team(name: Str) -> Customer {
   _ = worker.put("/drafts/{copy_id}", json.encode(tax(22)))
   example = json.object().put("wage", 50_000).put("deduction", 1).put("note", name).finish()
   _ = worker.post("/drafts/{copy_id}/examples", example)
-  _ = worker.get("/lookup?name=tax&period=weekly&payday=2027-04-02&wage=50000")
-  _ = worker.get("/lookup?name=tax&period=weekly&payday=2027-04-02&wage=50000&dependants=1")
+  _ = worker.get(lookup_path("2027-04-02", 50_000))
+  _ = worker.get(lookup_path("2027-04-02", 50_000, dependants: 1))
 
   passwords = json.object()
     .put("old_password", "{name}-spare password")
@@ -119,8 +120,8 @@ test "clients can't tell what examples a released table has" {
     worlds.also_get([
       "/tables?limit=2",
       "/corrections?limit=1",
-      "/lookup?name=tax&period=weekly&payday=2027-05-07&wage=50000",
-      "/lookup?name=tax&period=weekly&payday=2027-05-07&wage=100001",
+      lookup_path("2027-05-07", 50_000),
+      lookup_path("2027-05-07", 100_001),
     ])
   })
 }

@@ -10,7 +10,7 @@ import ./access { Role }
 import ./draft { Draft }
 import ./main
 import ./samples { date, income_tax, table_of }
-import ./scenes { release_for, session, staff_path }
+import ./scenes { ask, release_for, session, staff_path }
 import ./state { State, database }
 
 const saved_files = embed "old_data/"
@@ -29,12 +29,6 @@ fn with_files(files: [(Str, [u8])], scene: fn()) {
   })
 }
 
-fn deduction_on(payday: Str, wage: Int) -> Int {
-  anonymous()
-    .get("/lookup?name=income-tax&period=weekly&payday={payday}&wage={wage}")
-    .int_at("deduction")
-}
-
 const warning = "If a deduction is more than the wage paid, deduct only the wage paid."
 
 const old_rows = `[{"from":0,"to":30002,"deduction":1000},`
@@ -47,7 +41,9 @@ test "an old table keeps its rows, its page and its lookups" with scenarios {
   with_old_data(() => {
     shown = anonymous().get("/tables/{old_table}")
     expect shown.json_at("rows") == old_rows and shown.text_at("warning") == warning
-    expect [500, 20_000].map(wage => deduction_on("2040-01-06", wage)) == [500, 1_000]
+    expect [500, 20_000].map(
+      wage => ask("2040-01-06", wage, name: "income-tax").int_at("deduction")
+    ) == [500, 1_000]
     expect anonymous().get("/tables/{old_table}/print").body == """
       income-tax, weekly pay, edition 1
       For paydays from 2040-01-06.
@@ -100,7 +96,9 @@ test "releasing a copy mends an old table from its payday on, with a notice" wit
 
     replaced = anonymous().get("/tables/{old_table}")
     expect replaced.json_at("rows") == old_rows
-    expect ["2040-01-12", "2040-01-13"].map(payday => deduction_on(payday, 20_000)) == [1_000, 0]
+    expect ["2040-01-12", "2040-01-13"].map(
+      payday => ask(payday, 20_000, name: "income-tax").int_at("deduction")
+    ) == [1_000, 0]
 
     notice = anonymous().get("/corrections/{replaced.text_at("corrections.0")}")
     expect notice.int_at("changes.size") == 10
@@ -165,7 +163,7 @@ test "a table, a draft and their examples from before dependants read the same" 
     shown = anonymous().get("/tables/{levy_table}")
     expect shown.json_at("formula") == levy_formula and shown.json_at("rows") == levy_rows
 
-    answer = anonymous().get("/lookup?name=levy&period=weekly&payday=2040-01-06&wage=4500")
+    answer = ask("2040-01-06", 4_500, name: "levy")
     expect answer.json_at("row") == `{"from":3020,"to":4999,"deduction":400}`
     expect answer.int_at("deduction") == 400
 

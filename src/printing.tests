@@ -4,7 +4,7 @@ import ./definition { Definition }
 import ./formula { Rate, Rounding }
 import ./money { WageRange }
 import ./samples { capped_levy, family_tax, flat_tax, income_tax, tax, with_dependants }
-import ./scenes { copy_of, manager, new_draft, publish, release_for, with_server }
+import ./scenes { ask, copy_of, manager, new_draft, publish, release_for, with_server }
 
 expect [0, 5, -5, 123_456_789].map(amount) == ["0.00", "0.05", "-0.05", "1,234,567.89"]
 
@@ -100,10 +100,9 @@ test "a notice gives its new table's shortcut, and compares just the printed col
     expect added.size == 4 and added.all(text => text.ends_with("added"))
     expect not changed.any(text => text.starts_with("4 "))
 
-    question = "/lookup?name=income-tax&period=weekly&wage=60000&dependants=4"
-    found = anonymous().get("{question}&payday=2027-04-09")
+    found = ask("2027-04-09", 60_000, dependants: 4, name: "income-tax")
     expect found.int_at("reduced_wage") == 52_500 and found.int_at("deduction") == 1_626
-    expect anonymous().get("{question}&payday=2027-04-08").int_at("deduction") == 2_001
+    expect ask("2027-04-08", 60_000, dependants: 4, name: "income-tax").int_at("deduction") == 2_001
 
     third = meg.post("/tables/{second}/drafts", "").text_at("id")
     expect release_for(meg, third, "2027-04-16").status() == 201
@@ -146,8 +145,8 @@ test "the shortcut is followed by one line on when to ask us, even if it suits t
 
     // With a cap of 600.00, 880.00 owes nothing, and the shortcut would take 51.51.
     wage = definition.wages.to + 28_000
-    question = "/lookup?name=income-tax&period=weekly&payday=2040-01-06&wage={wage}&dependants=6"
-    expect anonymous().get(question).text_at("error") == "wage_out_of_range"
+    refused = ask("2040-01-06", wage, dependants: 6, name: "income-tax")
+    expect refused.text_at("error") == "wage_out_of_range"
   })
 }
 
@@ -160,8 +159,7 @@ test "the warning says that it's the wage paid that limits a deduction" with sce
     expect anonymous().get("/tables/{id}/print").body.lines()[5..7]
       == ["If the wage paid is over 5.00, with more than 1 dependant, ask us instead.", words]
 
-    question = "/lookup?name=tax&period=weekly&payday=2040-01-06&wage=120&dependants=2"
-    expect anonymous().get(question).int_at("deduction") == 120
+    expect ask("2040-01-06", 120, dependants: 2).int_at("deduction") == 120
   })
 }
 
@@ -225,9 +223,8 @@ test "a notice says so if just the allowance for dependants changed" with scenar
     _ = meg.put("/drafts/{second}", json.encode(with_dependants(levy, 7_200, up_to: 1)))
     expect release_for(meg, second, "2040-01-13", revision: 2).status() == 201
 
-    question = "/lookup?name=tax&period=weekly&wage=29900&dependants=2&payday=2040-01"
-    expect ["06", "13"].map(day => anonymous().get("{question}-{day}").int_at("deduction"))
-      == [1_650, 1_350]
+    answers = ["2040-01-06", "2040-01-13"].map(payday => ask(payday, 29_900, dependants: 2))
+    expect answers.map(answer => answer.int_at("deduction")) == [1_650, 1_350]
     expect latest_notice() == """
       Correction issued 2027-03-01: tax, weekly pay, edition 2
       This replaces edition 1 for paydays from 2040-01-13.

@@ -5,7 +5,7 @@ import /src/definition { Definition }
 import /src/formula { Formula }
 import /src/samples { flat_tax, tax, with_dependants }
 import /src/scenes {
-  manager, new_draft, new_example, publish, release_for, replacements, session, specialist,
+  ask, manager, new_draft, new_example, publish, release_for, replacements, session, specialist,
   with_server,
 }
 
@@ -100,10 +100,7 @@ test "notices go column by column, as a table gains, changes and loses its colum
     }
 
     // It's the table in force that has to have the column.
-    replies = ["02", "09", "23"].map(
-      day => anonymous()
-        .get("/lookup?name=tax&period=weekly&payday=2027-04-{day}&wage=4000&dependants=1")
-    )
+    replies = ["02", "09", "23"].map(day => ask("2027-04-{day}", 4_000, dependants: 1))
     expect replies[1].int_at("deduction") == 200
     for at in [0, 2] {
       expect replies[at].text_at("error") == "dependants_out_of_range"

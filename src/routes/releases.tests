@@ -134,12 +134,6 @@ test "when a release races with an approval, an edit or another release, only on
 
 fn levy() -> Definition { flat_tax(20, 0, 60_000, permitted_error: 1_000) }
 
-fn deduction_from(wage: Int) -> Int {
-  anonymous()
-    .get("/lookup?name=tax&period=weekly&payday=2040-01-06&wage={wage}")
-    .int_at("deduction")
-}
-
 test "an older copy only undoes a correction if the manager names its edition" {
   with_server(() => {
     meg = manager("meg")
@@ -158,10 +152,11 @@ test "an older copy only undoes a correction if the manager names its edition" {
     expect is_stale(replace_with(meg, older, "2040-01-06", replaces: 1), 2)
     expect release_for(meg, older, "2040-01-06", revision: 2).text_at("error") == "stale_revision"
     expect meg.get("/drafts/{older}").status() == 200
-    expect replacements() == [(first, fix)] and deduction_from(40_000) == 10_005
+    expect replacements() == [(first, fix)]
+    expect ask("2040-01-06", 40_000).int_at("deduction") == 10_005
 
     expect replace_with(meg, older, "2040-01-06", replaces: 2).int_at("edition") == 3
-    expect deduction_from(40_000) == 8_004
+    expect ask("2040-01-06", 40_000).int_at("deduction") == 8_004
   })
 }
 

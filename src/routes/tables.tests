@@ -1,15 +1,11 @@
-import server/scenarios { Reply, anonymous }
+import server/scenarios { anonymous }
 import /src/definition { Definition }
 import /src/samples {
   capped_levy, rounded_levy, family_tax, flat_tax, income_tax, narrow_levy, tax, with_dependants,
 }
-import /src/scenes { manager, new_draft, publish, release_for, with_server }
+import /src/scenes { ask, lookup_path, manager, new_draft, publish, release_for, with_server }
 
 with scenarios
-
-fn ask(payday: Str, wage: Int) -> Reply {
-  anonymous().get("/lookup?name=tax&period=weekly&payday={payday}&wage={wage}")
-}
 
 test "a lookup uses the table that's in force on its payday" {
   with_server(() => {
@@ -82,24 +78,22 @@ test "a later row may still need the warning, and a lookup still stops at the wa
   })
 }
 
-fn ask_with(wage: Int, dependants: Str) -> Reply {
-  anonymous()
-    .get("/lookup?name=tax&period=weekly&payday=2027-04-02&wage={wage}&dependants={dependants}")
-}
-
 test "a lookup uses the column for its dependants" {
   with_server(() => {
     _ = publish(manager("meg"), Definition { ..family_tax(), name: "tax" }, "2027-04-02")
     expect ask("2027-04-02", 45_000).int_at("deduction") == 4_801
     for dependants, deduction in [4_801, 3_401, 2_001] {
-      found = ask_with(45_000, "{dependants}")
+      found = ask("2027-04-02", 45_000, dependants)
       expect found.int_at("deduction") == deduction and not found.contains("reduced_wage")
       expect found.json_at("row") == `{"from":39003,"to":49007,"deductions":[4801,3401,2001]}`
     }
 
-    for bad in ["-1", "100", "1.5", "two", ""] { expect ask_with(45_000, bad).status() == 400 }
-    for dependants in ["1", "3"] {
-      expect ask_with(60_001, dependants).text_at("error") == "wage_out_of_range"
+    for bad in ["-1", "100", "1.5", "two", ""] {
+      expect anonymous().get("{lookup_path("2027-04-02", 45_000)}&dependants={bad}").status() == 400
+    }
+
+    for dependants in [1, 3] {
+      expect ask("2027-04-02", 60_001, dependants).text_at("error") == "wage_out_of_range"
     }
   })
 }
@@ -186,12 +180,12 @@ test "a lookup is only answered if it understands every parameter" (slip: Slip, 
 
 // An answer past the last column, as its reduced wage, its row's two ends and its deduction.
 fn shortcut(wage: Int, dependants: Int) -> List<Int> {
-  found = ask_with(wage, "{dependants}")
+  found = ask("2027-04-02", wage, dependants)
   ["reduced_wage", "row.from", "row.to", "deduction"].map(field => found.int_at(field))
 }
 
 fn has_too_many_dependants(wage: Int, dependants: Int) -> Bool {
-  reply = ask_with(wage, "{dependants}")
+  reply = ask("2027-04-02", wage, dependants)
   reply.status() == 422 and reply.text_at("error") == "dependants_out_of_range"
 }
 
@@ -201,7 +195,7 @@ test "past the last column, a lookup takes the allowance off the wage for each e
     expect shortcut(60_000, 3) == [53_000, 49_008, 54_506, 3_551]
     expect shortcut(60_000, 4) == [46_000, 39_003, 49_007, 2_001]
     expect shortcut(60_000, 5) == [39_000, 32_003, 39_002, 0]
-    expect ask_with(60_000, "2").body
+    expect ask("2027-04-02", 60_000, dependants: 2).body
       == `{"table_id":"`
         + id
         + `","row":{"from":59509,"to":60000,"deductions":[9902,7102,5151]},"deduction":5151}`
@@ -220,10 +214,10 @@ test "the paid wage and the reduced one both have to be in the table" {
     upper = with_dependants(income_tax(40_000, 60_000), 7_000, up_to: 2)
     _ = publish(manager("meg"), Definition { ..upper, name: "tax" }, "2027-04-02")
     expect shortcut(47_000, 3) == [40_000, 40_000, 50_001, 2_200]
-    expect ask_with(47_000, "3").json_at("row.deductions") == "[5000,3600,2200]"
+    expect ask("2027-04-02", 47_000, dependants: 3).json_at("row.deductions") == "[5000,3600,2200]"
     expect has_too_many_dependants(46_999, 3) and has_too_many_dependants(60_000, 99)
     for wage in [39_999, 60_001] {
-      expect ask_with(wage, "3").text_at("error") == "wage_out_of_range"
+      expect ask("2027-04-02", wage, dependants: 3).text_at("error") == "wage_out_of_range"
     }
   })
 }
@@ -272,8 +266,8 @@ test "a lookup is refused if rounding up leaves the shortcut outside the error" 
 test "a table without the option has just the column for no dependants" {
   with_server(() => {
     _ = publish(manager("meg"), tax(), "2027-04-02")
-    expect ask_with(45_000, "0").body == ask("2027-04-02", 45_000).body
-    expect ask_with(45_000, "1").text_at("error") == "dependants_out_of_range"
+    expect ask("2027-04-02", 45_000, dependants: 0).body == ask("2027-04-02", 45_000).body
+    expect ask("2027-04-02", 45_000, dependants: 1).text_at("error") == "dependants_out_of_range"
   })
 }
 
@@ -285,7 +279,8 @@ test "a table with columns may need the warning, and a lookup in it stops at the
       expect anonymous().get(path).contains("deduct only the wage")
     }
 
-    expect ["0", "1"].map(dependants => ask_with(260, dependants).int_at("deduction")) == [260, 201]
+    expect [0, 1].map(dependants => ask("2027-04-02", 260, dependants).int_at("deduction"))
+      == [260, 201]
   })
 }
 
@@ -328,7 +323,7 @@ test "the period four_weekly only has a hyphen on paper" {
     expect anonymous().get("/tables/{id}").text_at("period") == "four_weekly"
 
     replies = ["four_weekly", "four-weekly", "weekly"].map(
-      period => scenes.ask("2040-01-06", 40_000, name: "levy", period: period)
+      period => ask("2040-01-06", 40_000, name: "levy", period: period)
     )
     expect replies.map(reply => reply.status()) == [200, 400, 404]
     expect replies[0].int_at("deduction") == 8_010 and replies[2].text_at("error") == "no_table"
