@@ -5,8 +5,7 @@ import server/scenarios { TestClient, anonymous, kill, start }
 import ./definition { Definition, Period }
 import ./samples { tax }
 import ./scenes {
-  ask, copy_of, is_stale, manager, new_draft, publish, release_for, replace_with, replacements,
-  with_server,
+  ask, copy_of, is_stale, manager, new_draft, publish, release_for, replacements, with_server,
 }
 
 with scenarios
@@ -85,13 +84,14 @@ fn Clerk.attempt(edit self, meg: TestClient, attempt: Attempt) {
     :edition(number) => Int(number)
   }
 
-  (reply, is_refused) = if named is some(replaces) {
-    (replace_with(meg, id, days[day], replaces, revision: 2), current != replaces)
+  is_overtaken = written is some(later) and original is some(earlier) and later > earlier
+  is_refused = if named is none {
+    is_overtaken and copied?.subject == subject
   } else {
-    is_overtaken = written is some(later) and original is some(earlier) and later > earlier
-    (release_for(meg, id, days[day], revision: 2), is_overtaken and copied?.subject == subject)
+    current != named
   }
 
+  reply = release_for(meg, id, days[day], revision: 2, replaces: named)
   if is_refused {
     expect reply.status() == 409 and reply.text_at("error") == "stale_copy"
     if current is some(edition) { expect is_stale(reply, edition) }

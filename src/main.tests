@@ -6,8 +6,8 @@ import server/scenarios { Reply, TestClient, anonymous }
 import server/two_worlds
 import ./samples { tax, with_dependants }
 import ./scenes {
-  admin, lookup_path, manager, new_draft, new_example, publish, release_for, session, specialist,
-  with_server,
+  admin, copy_of, copy_table, lookup_path, manager, new_draft, new_example, publish, release_for,
+  session, specialist, with_server,
 }
 
 with scenarios
@@ -40,7 +40,7 @@ fn set_up_team(name: Str) -> Customer {
   _ = boss.post("{new_example(worker, id, 0, 0)}/approve", "")
   _ = release_for(boss, id, "2027-03-02")
   _ = publish(boss, with_dependants(tax(21), 7_000, up_to: 2), "2027-04-02")
-  copy_id = worker.post("/tables/{id}/drafts", "").text_at("id")
+  copy_id = copy_of(worker, id)
   _ = worker.put("/drafts/{copy_id}", json.encode(tax(22)))
   example = json.object().put("wage", 50_000).put("deduction", 1).put("note", name).finish()
   _ = worker.post("/drafts/{copy_id}/examples", example)
@@ -77,11 +77,7 @@ test "clients can't tell that a correction is being drafted" {
   two_worlds.run(with_server, worlds => {
     meg = manager("meg")
     id = publish(meg, tax(), "2027-04-02")
-    _ = worlds.secretly(
-      owner: meg,
-      outsiders: [anonymous()],
-      () => meg.post("/tables/{id}/drafts", ""),
-    )
+    _ = worlds.secretly(owner: meg, outsiders: [anonymous()], () => copy_table(meg, id))
   })
 }
 
@@ -116,7 +112,7 @@ test "clients can't tell what examples a released table has" {
     // The table is on each side of a notice, and staff can read its examples from a copy.
     expect release_for(meg, id, "2027-05-07").status() == 201
     _ = publish(meg, tax(21), "2027-06-04")
-    expect sam.post("/tables/{id}/drafts", "").status() == 201
+    expect copy_table(sam, id).status() == 201
     worlds.also_get([
       "/tables?limit=2",
       "/corrections?limit=1",

@@ -10,7 +10,7 @@ import ./access { Role }
 import ./draft { Draft }
 import ./main
 import ./samples { date, income_tax, table_of }
-import ./scenes { ask, release_for, session, staff_path }
+import ./scenes { ask, copy_of, copy_table, release_for, session, staff_path }
 import ./state { State, database }
 
 const saved_files = embed "old_data/"
@@ -82,7 +82,7 @@ test "an old notice keeps its changes and its page" with scenarios {
 test "releasing a copy mends an old table from its payday on, with a notice" with scenarios {
   with_old_data(() => {
     bo = session("bo")
-    mended = bo.post("/tables/{old_table}/drafts", "").text_at("id")
+    mended = copy_of(bo, old_table)
     expect release_for(bo, mended, "2040-01-13").int_at("edition") == 2
 
     kill()
@@ -168,7 +168,7 @@ test "a table, a draft and their examples from before dependants read the same" 
     expect answer.int_at("deduction") == 400
 
     bo = session("bo")
-    for draft in [bo.get("/drafts/{levy_draft}"), bo.post("/tables/{levy_table}/drafts", "")] {
+    for draft in [bo.get("/drafts/{levy_draft}"), copy_table(bo, levy_table)] {
       expect draft.json_at("definition.formula") == levy_formula
       expect draft.json_at("examples") == levy_examples
     }

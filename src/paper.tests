@@ -6,12 +6,11 @@ import ./formula { Allowance, DependantAllowance, Formula, LastColumn, Percent, 
 import ./money { Cents, WageRange, max_cents }
 import ./notice { Notice }
 import ./printing { notice_page, table_page }
-import ./release { Order, Release }
 import ./samples {
-  Sketch, Tiny, capped_levy, date, family_tax, flat_tax, rounded_levy, table_of, tax,
+  Sketch, Tiny, capped_levy, date, family_tax, flat_tax, released, rounded_levy, table_of, tax,
   with_dependants,
 }
-import ./scenes { manager, publish, with_server }
+import ./scenes { latest_notice_path, manager, publish, with_server }
 import ./wage_table { Row, WageTable }
 
 // Reads an amount such as "1,234.50", and insists on just that spelling.
@@ -187,16 +186,9 @@ fn check_notice_page(page: Str, old_page: Str, new_page: Str) {
   }
 }
 
-fn released(definition: Definition) -> Release {
-  order = Order { revision: 1, payday: date("2027-04-02") }
-  release.from_draft(Draft(definition), order, 1, date("2027-03-01"), "meg") catch refusal {
-    panic("{refusal}")
-  }
-}
-
 fn check_pages(first: Definition, second: Definition) {
-  (before, after) = (released(first), released(second))
-  (old_page, new_page) = (table_page(before, Frozen.of(after)), table_page(after, none))
+  (before, after) = (released(Draft(first)), released(Draft(second)))
+  (old_page, new_page) = (table_page(before, after), table_page(after, none))
   check_table_page(old_page, first)
   check_table_page(new_page, second)
 
@@ -252,7 +244,7 @@ test "tables of large amounts and their notice read back" (first: Wide, second: 
 test "the warning is there for a row that's one cent over a wage, and not for one that's equal" {
   (from, is_needed) = each((1_999, true), (2_000, false))
   definition = flat_tax(50, from, 100_000, permitted_error: 1_000)  // Its first row deducts 2,000.
-  expect warns(table_page(released(definition), none)) == is_needed
+  expect warns(table_page(released(Draft(definition)), none)) == is_needed
   check_pages(tax(10), definition)
 }
 
@@ -261,18 +253,18 @@ test "the warning is there if only a later row needs it" {
   steep = Formula { rates: [Rate { above: 5, percent: 100 }], rounding }
   wages = WageRange { from: 0, to: 100 }
   definition = Definition { ..tax(), formula: steep, wages, permitted_error: 2 }
-  page = table_page(released(definition), none)
+  page = table_page(released(Draft(definition)), none)
   expect read_rows(page)[0].deductions == [0] and warns(page)
   check_pages(tax(), definition)
 }
 
 fn asks_above(definition: Definition) -> Int? {
   check_pages(tax(), definition)
-  read_shortcut(table_page(released(definition), none))?.ask_above
+  read_shortcut(table_page(released(Draft(definition)), none))?.ask_above
 }
 
 test "a page says to ask about wages over the wage cap, or else over its last wage" {
-  expect table_page(released(capped_levy()), none).lines()[4..6] == [
+  expect table_page(released(Draft(capped_levy())), none).lines()[4..6] == [
     "For each dependant over 2, take 70.00 off the wage (stop at 0.00), and use column 2.",
     "If the wage paid is over 500.00, with more than 2 dependants, ask us instead.",
   ]
@@ -301,7 +293,6 @@ test "the server prints the pages of the right tables" with scenarios {
       page
     })
 
-    id = anonymous().get("/corrections").text_at("items.0.id")
-    check_notice_page(anonymous().get("/corrections/{id}/print").body, pages[0], pages[1])
+    check_notice_page(anonymous().get("{latest_notice_path()}/print").body, pages[0], pages[1])
   })
 }

@@ -4,13 +4,11 @@ import ./definition { Definition }
 import ./formula { Rate, Rounding }
 import ./money { WageRange }
 import ./samples { capped_levy, family_tax, flat_tax, income_tax, tax, with_dependants }
-import ./scenes { ask, copy_of, manager, new_draft, publish, release_for, with_server }
+import ./scenes {
+  ask, copy_of, latest_notice_path, manager, new_draft, publish, release_for, with_server,
+}
 
 expect [0, 5, -5, 123_456_789].map(amount) == ["0.00", "0.05", "-0.05", "1,234,567.89"]
-
-fn latest_notice_path() -> Text {
-  "/corrections/{anonymous().get("/corrections").text_at("items.0.id")}"
-}
 
 fn latest_notice() -> Text { anonymous().get("{latest_notice_path()}/print").body }
 
@@ -86,7 +84,7 @@ test "a notice gives its new table's shortcut, and compares just the printed col
   with_server(() => {
     meg = manager("meg")
     first = publish(meg, family_tax(), "2027-04-02")
-    second = meg.post("/tables/{first}/drafts", "").text_at("id")
+    second = copy_of(meg, first)
     _ = meg.put("/drafts/{second}", json.encode(with_dependants(income_tax(), 7_500, up_to: 3)))
     expect release_for(meg, second, "2027-04-09", revision: 2).status() == 201
 
@@ -104,7 +102,7 @@ test "a notice gives its new table's shortcut, and compares just the printed col
     expect found.int_at("reduced_wage") == 52_500 and found.int_at("deduction") == 1_626
     expect ask("2027-04-08", 60_000, dependants: 4, name: "income-tax").int_at("deduction") == 2_001
 
-    third = meg.post("/tables/{second}/drafts", "").text_at("id")
+    third = copy_of(meg, second)
     expect release_for(meg, third, "2027-04-16").status() == 201
     expect latest_notice() == """
       Correction issued 2027-03-01: income-tax, weekly pay, edition 3
@@ -184,7 +182,7 @@ test "a notice says so if its table has since been replaced" with scenarios {
     meg = manager("meg")
     _ = publish(meg, tax(20), "2027-04-02")
     _ = publish(meg, mistaken, "2027-05-07")
-    path = "/corrections/{anonymous().get("/corrections").text_at("items.0.id")}"
+    path = latest_notice_path()
     expect not anonymous().get(path).contains("replaced")
     expect not anonymous().get("{path}/print").contains("replaced")
 

@@ -1,10 +1,12 @@
 // Values that several modules' tests use.
 import time
 import ./definition { Definition }
+import ./draft { Draft }
 import ./formula {
   Allowance, DependantAllowance, Formula, LastColumn, Percent, Rate, Rounding, RoundingMode,
 }
 import ./money { Cents, WageRange }
+import ./release { Order, Release }
 import ./wage_table { WageTable }
 
 // A weekly tax on pay over $200, for wages of up to $1,000, to within $10.
@@ -115,4 +117,19 @@ pub fn date(text: Str) -> time.Date { time.Date.parse(text) else panic("that isn
 
 pub fn table_of(definition: Definition) -> WageTable {
   wage_table.build(definition, 1_000) else panic("there are too many rows")
+}
+
+// Releases a draft without a server. It's the second edition, so that a test can put one before it.
+pub fn released(
+  draft: Draft,
+  payday: Str = "2027-04-01",
+  edition: Int = 2,
+  replaces: Int? = none,
+) -> Frozen<Release> {
+  order = Order { revision: draft.revision, payday: date(payday), replaces }
+  made = release.from_draft(draft, order, edition, date("2027-01-01"), "meg") catch refusal {
+    panic("{refusal}")
+  }
+
+  Frozen.of(made)
 }

@@ -68,26 +68,21 @@ pub fn release_for(
   payday: Str,
   revision: Int = 1,
   reason: Str? = none,
+  replaces: Int? = none,
 ) -> Reply {
   var body = json.object().put("revision", revision).put("payday", payday)
   if reason is some(text) { body = body.put("reason", text) }
+  if replaces is some(edition) { body = body.put("replaces", edition) }
   client.post("/drafts/{id}/release", body.finish())
 }
 
-pub fn replace_with(
-  client: TestClient,
-  id: Str,
-  payday: Str,
-  replaces: Int,
-  revision: Int = 1,
-) -> Reply {
-  body = json.object().put("revision", revision).put("payday", payday).put("replaces", replaces)
-  client.post("/drafts/{id}/release", body.finish())
+pub fn copy_table(client: TestClient, table_id: Str) -> Reply {
+  client.post("/tables/{table_id}/drafts", "")
 }
 
 // Returns the draft's id.
 pub fn copy_of(client: TestClient, table_id: Str) -> Text {
-  client.post("/tables/{table_id}/drafts", "").text_at("id")
+  copy_table(client, table_id).text_at("id")
 }
 
 // Whether a release was refused because that edition is in force.
@@ -122,6 +117,10 @@ pub fn ask(
   period: Str = "weekly",
 ) -> Reply {
   anonymous().get(lookup_path(payday, wage, dependants, name, period))
+}
+
+pub fn latest_notice_path() -> Text {
+  "/corrections/{anonymous().get("/corrections").text_at("items.0.id")}"
 }
 
 // Each notice's old and new table, in the order that they were issued.

@@ -3,7 +3,7 @@
 import settings
 import zone { Zone }
 import ./access { Role }
-import ./samples { date, tax }
+import ./samples { date, released, tax }
 
 with settings.Given = settings.give(Zone.new_utc())
 
@@ -11,20 +11,6 @@ fn draft_with_example(approved_by: Text?) -> Draft {
   var draft = Draft(tax())
   draft.examples["example"] = Example { wage: 50_000, deduction: 6_000, approved_by }
   draft
-}
-
-fn released(
-  draft: Draft,
-  payday: Str = "2027-04-01",
-  edition: Int = 2,
-  replaces: Int? = none,
-) -> Frozen<Release> {
-  order = release.Order { revision: draft.revision, payday: date(payday), replaces }
-  made = release.from_draft(draft, order, edition, date("2027-01-01"), "meg") catch refusal {
-    panic("{refusal}")
-  }
-
-  Frozen.of(made)
 }
 
 fn levy() -> definition.Definition { definition.Definition { ..tax(), name: "levy" } }

@@ -5,8 +5,8 @@ import /src/definition { Definition }
 import /src/formula { Formula }
 import /src/samples { flat_tax, tax, with_dependants }
 import /src/scenes {
-  ask, manager, new_draft, new_example, publish, release_for, replacements, session, specialist,
-  with_server,
+  ask, copy_table, latest_notice_path, manager, new_draft, new_example, publish, release_for,
+  replacements, specialist, with_server,
 }
 
 with scenarios
@@ -20,8 +20,7 @@ test "a correction tells clients which wages changed, and by how much" {
 
     capped = Definition { ..tax(), formula: Formula { ..tax().formula, deduction_cap: 15_000 } }
     second = new_draft(meg, capped)
-    order = `{"revision":1,"payday":"2027-04-09","reason":"The cap was left out."}`
-    expect meg.post("/drafts/{second}/release", order).status() == 201
+    expect release_for(meg, second, "2027-04-09", reason: "The cap was left out.").status() == 201
     expect replacements() == [(first, second)]
 
     notice_id = anonymous().get("/tables/{first}").text_at("corrections.0")
@@ -32,12 +31,6 @@ test "a correction tells clients which wages changed, and by how much" {
       == `[{"from":85033,"to":95037,"old_deduction":14007,"new_deduction":14003,"difference":-4},`
         + `{"from":95038,"to":100000,"old_deduction":15504,"new_deduction":14003,"difference":-1501}]`
   })
-}
-
-// Returns the newest notice's path.
-fn release_edition(definition: Definition, payday: Str) -> Text {
-  _ = publish(session("meg"), definition, payday)
-  "/corrections/{anonymous().get("/corrections").text_at("items.0.id")}"
 }
 
 // Each change as its dependants, its wages, and its old and new deduction.
@@ -54,9 +47,11 @@ test "notices go column by column, as a table gains, changes and loses its colum
   with_server(() => {
     var levy = flat_tax(10, 0, 4_999, permitted_error: 100)
     levy.formula.rounding.mode = :down
-    _ = publish(manager("meg"), levy, "2027-04-02")
+    meg = manager("meg")
+    _ = publish(meg, levy, "2027-04-02")
 
-    gained = release_edition(with_dependants(levy, 2_000, up_to: 1), "2027-04-09")
+    _ = publish(meg, with_dependants(levy, 2_000, up_to: 1), "2027-04-09")
+    gained = latest_notice_path()
     expect changes_at(gained)
       == ["0 1010 3009 201 200", "0 3010 3019 201 400", "1 0 3009 null 0", "1 3010 4999 null 200"]
 
@@ -74,11 +69,13 @@ test "notices go column by column, as a table gains, changes and loses its colum
 
       """
 
-    changed = release_edition(with_dependants(levy, 4_000, up_to: 1), "2027-04-16")
+    _ = publish(meg, with_dependants(levy, 4_000, up_to: 1), "2027-04-16")
+    changed = latest_notice_path()
     expect changes_at(changed)
       == ["0 1010 3009 200 201", "0 3010 3019 400 201", "1 3010 4999 200 0"]
 
-    lost = release_edition(levy, "2027-04-23")
+    _ = publish(meg, levy, "2027-04-23")
+    lost = latest_notice_path()
     expect anonymous().get(lost).json_at("changes")
       == `[{"dependants":1,"from":0,"to":4999,"old_deduction":0,"new_deduction":null,"difference":null}]`
     expect anonymous()
@@ -115,7 +112,7 @@ test "a copy of a released table is held to its approved examples" {
     example_id = meg.post("{new_example(sam, first, 50_000, 6_000)}/approve", "").text_at("id")
     _ = release_for(meg, first, "2027-04-02")
 
-    copied = sam.post("/tables/{first}/drafts", "")
+    copied = copy_table(sam, first)
     expect copied.json_at("definition") == json.encode(tax(20))
     second = copied.text_at("id")
     _ = sam.put("/drafts/{second}", json.encode(tax(21)))
@@ -171,8 +168,7 @@ test "the manager's reason goes with the table that's corrected, and each reissu
   with_server(() => {
     meg = manager("meg")
     for payday in ["2027-04-02", "2027-05-07", "2027-06-04"] { _ = publish(meg, tax(), payday) }
-    order = `{"revision":1,"payday":"2027-05-07","reason":"Typo"}`
-    expect meg.post("/drafts/{new_draft(meg, tax(21))}/release", order).status() == 201
+    expect release_for(meg, new_draft(meg, tax(21)), "2027-05-07", reason: "Typo").status() == 201
 
     listed = anonymous().get("/corrections")
     for at, (old_edition, new_edition, reason) in [

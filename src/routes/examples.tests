@@ -2,7 +2,8 @@ import tasks
 import server/scenarios
 import /src/samples { family_tax, income_tax, tax }
 import /src/scenes {
-  admin, hire, manager, new_draft, new_example, release_for, session, specialist, with_server,
+  admin, copy_of, hire, manager, new_draft, new_example, release_for, session, specialist,
+  with_server,
 }
 
 with scenarios
@@ -37,7 +38,7 @@ test "an example is checked with its dependants, even if the table has no column
     }
 
     expect release_for(meg, id, "2027-04-02").status() == 201
-    copy_id = meg.post("/tables/{id}/drafts", "").text_at("id")
+    copy_id = copy_of(meg, id)
     plain = meg.put("/drafts/{copy_id}", json.encode(income_tax()))
     expect [0, 1, 2].map(at => plain.json_at("examples.{at}.agrees")) == ["true", "false", "false"]
 

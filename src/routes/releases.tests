@@ -5,8 +5,8 @@ import /src/definition { Definition }
 import /src/formula { Rate }
 import /src/samples { family_tax, flat_tax, narrow_levy, tax, with_dependants }
 import /src/scenes {
-  ask, copy_of, is_stale, manager, new_draft, new_example, publish, release_for, replace_with,
-  replacements, specialist, with_server, with_server_in,
+  ask, copy_of, is_stale, manager, new_draft, new_example, publish, release_for, replacements,
+  specialist, with_server, with_server_in,
 }
 
 with scenarios
@@ -149,13 +149,13 @@ test "an older copy only undoes a correction if the manager names its edition" {
       expect is_stale(release_for(meg, older, payday), 2)
     }
 
-    expect is_stale(replace_with(meg, older, "2040-01-06", replaces: 1), 2)
+    expect is_stale(release_for(meg, older, "2040-01-06", replaces: 1), 2)
     expect release_for(meg, older, "2040-01-06", revision: 2).text_at("error") == "stale_revision"
     expect meg.get("/drafts/{older}").status() == 200
     expect replacements() == [(first, fix)]
     expect ask("2040-01-06", 40_000).int_at("deduction") == 10_005
 
-    expect replace_with(meg, older, "2040-01-06", replaces: 2).int_at("edition") == 3
+    expect release_for(meg, older, "2040-01-06", replaces: 2).int_at("edition") == 3
     expect ask("2040-01-06", 40_000).int_at("deduction") == 8_004
   })
 }
@@ -168,10 +168,10 @@ test "a copy is only stale on paydays when a later edition of its own table is i
     expect release_for(meg, copies[0], "2040-03-02").status() == 201
     expect release_for(meg, copies[1], "2040-02-03").status() == 201
     expect is_stale(release_for(meg, copies[2], "2040-04-06"), 2)
-    expect replace_with(meg, copies[2], "2040-04-06", replaces: 2).status() == 201
+    expect release_for(meg, copies[2], "2040-04-06", replaces: 2).status() == 201
 
     _ = meg.put("/drafts/{copies[3]}", json.encode(Definition { ..levy(), name: "other" }))
-    refused = replace_with(meg, copies[3], "2040-04-06", replaces: 1, revision: 2)
+    refused = release_for(meg, copies[3], "2040-04-06", revision: 2, replaces: 1)
     expect refused.status() == 409 and refused.text_at("error") == "stale_copy"
     expect release_for(meg, copies[3], "2040-04-06", revision: 2).status() == 201
 
@@ -196,7 +196,7 @@ test "a stale copy is told which edition is in force, or that none is" {
         "On that payday, edition 2 is in force. To replace it, name it in `replaces`.",
       ),
       (
-        replace_with(meg, second, "2040-01-06", replaces: 1),
+        release_for(meg, second, "2040-01-06", replaces: 1),
         "No edition is in force on that payday.",
       ),
     ] {
@@ -226,7 +226,7 @@ test "every other refusal comes before the one for a stale copy" {
     meg = manager("meg")
     older = copy_of(meg, publish(meg, tax(), "2027-04-02"))
     _ = publish(meg, tax(), "2027-04-02")
-    expect replace_with(meg, older, "2027-03-01", replaces: 9).text_at("error")
+    expect release_for(meg, older, "2027-03-01", replaces: 9).text_at("error")
       == "payday_not_in_future"
 
     _ = meg.put("/drafts/{older}", json.encode(Definition { ..tax(), permitted_error: 0 }))

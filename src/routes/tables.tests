@@ -3,7 +3,9 @@ import /src/definition { Definition }
 import /src/samples {
   capped_levy, rounded_levy, family_tax, flat_tax, income_tax, narrow_levy, tax, with_dependants,
 }
-import /src/scenes { ask, lookup_path, manager, new_draft, publish, release_for, with_server }
+import /src/scenes {
+  ask, latest_notice_path, lookup_path, manager, new_draft, publish, release_for, with_server,
+}
 
 with scenarios
 
@@ -290,8 +292,7 @@ test "a client who reads the rows as JSON is warned, as one who prints them is" 
     meg = manager("meg")
     _ = publish(meg, tax(10), "2027-04-02")
     id = publish(meg, flat_tax(50, from, 100_000, permitted_error: 1_000), "2027-04-02")
-    notice_id = anonymous().get("/corrections").text_at("items.0.id")
-    for path in ["/tables/{id}", "/corrections/{notice_id}"] {
+    for path in ["/tables/{id}", latest_notice_path()] {
       expect anonymous().get(path).contains(`"warning":"If a deduction is more`) == is_needed
     }
   })
