@@ -1,6 +1,5 @@
-// Starts the server on data from a build whose rows could charge a wage that owes nothing. The
-// replies here are that build's. It released README.md's first example for 2040-01-06, and two
-// editions of a levy. old_data/ is what it saved, so never write that again with a later build.
+// Starts the server on two sets of data that earlier builds saved, and expects those builds'
+// replies. Never write either folder again with a later build.
 import settings
 import system { FakeDisk }
 import zone { Zone }
@@ -13,12 +12,6 @@ import ./samples { date, income_tax, table_of }
 import ./scenes { ask, copy_of, copy_table, release_for, session, staff_path }
 import ./state { State, database }
 
-const saved_files = embed "old_data/"
-const old_table = "06649f4b978da88bb41d96d85f961b4d"
-const old_notice = "06649f4b984d1056c47f694c0fa66408"
-
-fn with_old_data(scene: fn()) { with_files(saved_files, scene) }
-
 fn with_files(files: [(Str, [u8])], scene: fn()) {
   // Tests use fast password hashes, so the saved admin can't sign in, and this adds another.
   new_admin = ["ADMIN_NAME=bo", "ADMIN_PASSWORD=bo password"]
@@ -29,22 +22,28 @@ fn with_files(files: [(Str, [u8])], scene: fn()) {
   })
 }
 
+// The first set is from before a row had to deduct 0 from a wage that owes nothing. It has
+// README.md's first example, released for 2040-01-06, and two editions of a levy with their notice.
+const files_before_zero_rows = embed "data_before_zero_rows/"
+const tax_table = "06649f4b978da88bb41d96d85f961b4d"
+const levy_notice = "06649f4b984d1056c47f694c0fa66408"
+
 const warning = "If a deduction is more than the wage paid, deduct only the wage paid."
 
-const old_rows = `[{"from":0,"to":30002,"deduction":1000},`
+const tax_rows = `[{"from":0,"to":30002,"deduction":1000},`
   + `{"from":30003,"to":40007,"deduction":3001},`
   + `{"from":40008,"to":50006,"deduction":5002},`
   + `{"from":50007,"to":55008,"deduction":7003},`
   + `{"from":55009,"to":60000,"deduction":9002}]`
 
-test "an old table keeps its rows, its page and its lookups" with scenarios {
-  with_old_data(() => {
-    shown = anonymous().get("/tables/{old_table}")
-    expect shown.json_at("rows") == old_rows and shown.text_at("warning") == warning
+test "a table from before zero rows keeps its rows, its page and its lookups" with scenarios {
+  with_files(files_before_zero_rows, () => {
+    shown = anonymous().get("/tables/{tax_table}")
+    expect shown.json_at("rows") == tax_rows and shown.text_at("warning") == warning
     expect [500, 20_000].map(
       wage => ask("2040-01-06", wage, name: "income-tax").int_at("deduction")
     ) == [500, 1_000]
-    expect anonymous().get("/tables/{old_table}/print").body == """
+    expect anonymous().get("/tables/{tax_table}/print").body == """
       income-tax, weekly pay, edition 1
       For paydays from 2040-01-06.
       Each deduction is within 10.00 of the formula's.
@@ -61,13 +60,13 @@ test "an old table keeps its rows, its page and its lookups" with scenarios {
   })
 }
 
-test "an old notice keeps its changes and its page" with scenarios {
-  with_old_data(() => {
-    shown = anonymous().get("/corrections/{old_notice}")
+test "a notice from before zero rows keeps its changes and its page" with scenarios {
+  with_files(files_before_zero_rows, () => {
+    shown = anonymous().get("/corrections/{levy_notice}")
     expect shown.text_at("warning") == warning
     expect shown.json_at("changes")
       == `[{"from":2003,"to":3000,"old_deduction":100,"new_deduction":300,"difference":200}]`
-    expect anonymous().get("/corrections/{old_notice}/print").body == """
+    expect anonymous().get("/corrections/{levy_notice}/print").body == """
       Correction issued 2027-01-09: levy, weekly pay, edition 2
       This replaces edition 1 for paydays from 2040-02-03.
       If a deduction is more than the wage paid, deduct only the wage paid.
@@ -79,10 +78,10 @@ test "an old notice keeps its changes and its page" with scenarios {
   })
 }
 
-test "releasing a copy mends an old table from its payday on, with a notice" with scenarios {
-  with_old_data(() => {
+test "releasing a copy mends such a table from its payday on, with a notice" with scenarios {
+  with_files(files_before_zero_rows, () => {
     bo = session("bo")
-    mended = copy_of(bo, old_table)
+    mended = copy_of(bo, tax_table)
     expect release_for(bo, mended, "2040-01-13").int_at("edition") == 2
 
     kill()
@@ -94,8 +93,8 @@ test "releasing a copy mends an old table from its payday on, with a notice" wit
         == [row.from, row.to, row.deductions[0]]
     }
 
-    replaced = anonymous().get("/tables/{old_table}")
-    expect replaced.json_at("rows") == old_rows
+    replaced = anonymous().get("/tables/{tax_table}")
+    expect replaced.json_at("rows") == tax_rows
     expect ["2040-01-12", "2040-01-13"].map(
       payday => ask(payday, 20_000, name: "income-tax").int_at("deduction")
     ) == [1_000, 0]
@@ -110,25 +109,25 @@ test "releasing a copy mends an old table from its payday on, with a notice" wit
 }
 
 test "a new admin can dismiss one that an earlier build added" with scenarios {
-  with_old_data(() => {
+  with_files(files_before_zero_rows, () => {
     bo = session("bo")
     expect bo.delete(staff_path(bo, "ada")).status() == 204
     expect bo.get("/staff").json_at("items.0.disabled") == "true"
   })
 }
 
-fn old_disk() -> FakeDisk {
+fn disk_before_zero_rows() -> FakeDisk {
   var disk = FakeDisk.new()
-  for (name, contents) in saved_files { disk.files["data/{name}"] = contents }
+  for (name, contents) in files_before_zero_rows { disk.files["data/{name}"] = contents }
   disk
 }
 
 // This would be in state.tests, but only old data has a table that breaks the rule.
-test "an old table's rows can't be released again"
-    with Fs, Disk, FileInfo, FileControl = old_disk(),
+test "rows that charge a wage that owes nothing can't be released again"
+    with Fs, Disk, FileInfo, FileControl = disk_before_zero_rows(),
       settings.Given = settings.give(Zone.new_utc()) {
   with saved_state.Store = database.open_in("data") {
-    released = database.state().release(old_table)
+    released = database.state().release(tax_table)
     var before = State {}
     before.drafts.insert("again", Draft(released.content.definition))
 
@@ -141,9 +140,8 @@ test "an old table's rows can't be released again"
   }
 }
 
-// The last build that knew nothing of dependants saved this, and the replies are that build's. It
-// has a levy with an approved example, and a draft that's a copy of it. Never write it again
-// either.
+// The second set is from the last build that knew nothing of dependants. It has a levy with an
+// approved example, and a draft that's a copy of it.
 const files_before_dependants = embed "data_before_dependants/"
 const levy_table = "0664a023bd8d90236a87201ee702d3a6"
 const levy_draft = "0664a023bedd80846238c3b1ef1740b0"
