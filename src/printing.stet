@@ -2,6 +2,7 @@
 import unicode
 import ./changes { Change }
 import ./formula { DependantAllowance, Dependants }
+import ./low_wages { could_take_too_much }
 import ./money { Cents }
 import ./notice { Notice }
 import ./release { Release }
@@ -16,27 +17,6 @@ fn amount(cents: Int) -> Text { Amount.units(cents).text().with_commas() }
 fn title(released: Release) -> Text {
   definition = released.content.definition
   "{definition.name}, {definition.period.name.replace("_", "-")} pay, edition {released.edition}"
-}
-
-const warning = "If a deduction is more than the wage paid, deduct only the wage paid."
-
-// Whether someone who followed just the rows would take more than some wage.
-pub spec fn could_take_too_much(content: WageTable) -> Bool {
-  any wage: Cents {
-    any dependants: Dependants {
-      changes.listed(content, wage, dependants) is some(deduction) and deduction > wage
-    }
-  }
-}
-
-// For those who read the rows, this stands in for the limit that WageTable.look_up applies.
-pub fn low_wage_warning(content: WageTable) -> Text? {
-  claim result == if could_take_too_much(content) { some(warning) } else { none }
-
-  // No column deducts more than the first.
-  row = try content.rows.first_where(row => row.deductions[0] > row.from)
-  prove changes.listed(content, row.from, 0) == row.deductions[0]
-  warning
 }
 
 // Each page with a table's figures has this line, so that nobody goes on using them for too long.
@@ -108,7 +88,7 @@ pub proof fn clerk_agrees_with_lookup(content: WageTable, wage: Cents, dependant
 pub fn table_page(released: Release, replacement: Frozen<Release>?) -> Text {
   claim result.contains(shortcut_lines(released.content))
   claim result.ends_with(columns(row_lines(released.content)))
-  claim if could_take_too_much(released.content) { result.contains(warning) }
+  claim if could_take_too_much(released.content) { result.contains(low_wages.warning) }
 
   var heading = "{title(released)}\nFor paydays from {released.payday}.\n"
   heading.add(replacement_line(replacement))
@@ -159,7 +139,7 @@ pub fn notice_page(
           changes.shows_dependants(before.content, after.content),
         )
       )
-    ) and (result.contains(warning) or not could_take_too_much(after.content))
+    ) and (result.contains(low_wages.warning) or not could_take_too_much(after.content))
   }
 
   claim if changes.between(before.content, after.content).is_empty()
@@ -211,9 +191,9 @@ fn old_allowance_line(before: WageTable, after: WageTable) -> Text {
 // The figures are those that a client will deduct from `content`.
 fn page(heading: Str, content: WageTable, figures: Str) -> Text {
   claim result.starts_with(heading) and result.ends_with(figures)
-  claim if could_take_too_much(content) { result.contains(warning) }
+  claim if could_take_too_much(content) { result.contains(low_wages.warning) }
 
-  text = low_wage_warning(content) else return "{heading}\n{figures}"
+  text = low_wages.warning_for(content) else return "{heading}\n{figures}"
   "{heading}{text}\n\n{figures}"
 }
 

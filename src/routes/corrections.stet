@@ -7,6 +7,7 @@ import server/http { Anyone, Request, Response }
 import server/verbs { Verbs }
 import /src/changes { AllowanceChange, Change }
 import /src/formula { Dependants }
+import /src/low_wages
 import /src/notice { Notice }
 import /src/printing
 import /src/state { State, database }
@@ -83,7 +84,7 @@ pub fn view(state: State, id: Str) -> NoticeView {
       and result.changes == changes.between(was.content, now.content)
         .map(change => change_view(change, changes.shows_dependants(was.content, now.content)))
       and result.dependant_allowance == changes.allowance_change(was.content, now.content)
-      and (result.warning is not none) == printing.could_take_too_much(now.content)
+      and (result.warning is not none) == low_wages.could_take_too_much(now.content)
   }
 
   notice = error.found(state.notices.get(id))
@@ -95,7 +96,7 @@ pub fn view(state: State, id: Str) -> NoticeView {
     changes: changes.between(before.content, after.content)
       .map(change => change_view(change, shows_dependants)),
     dependant_allowance: changes.allowance_change(before.content, after.content),
-    warning: printing.low_wage_warning(after.content),
+    warning: low_wages.warning_for(after.content),
   }
 }
 

@@ -9,6 +9,7 @@ import server/http { Anyone, Request, Response }
 import server/verbs { Verbs }
 import /src/definition { Name, Period, Series }
 import /src/formula { Dependants, Formula }
+import /src/low_wages
 import /src/money { Cents, WageRange }
 import /src/printing
 import /src/release { Release }
@@ -82,7 +83,7 @@ pub fn view(state: State, id: Str) -> TableView {
     state.releases.row(id) is some(shown)
       and result.replaced_by == state.replacement_for(id)
       and result.rows == shown.content.rows.map(rows.view)
-      and (result.warning is not none) == printing.could_take_too_much(shown.content)
+      and (result.warning is not none) == low_wages.could_take_too_much(shown.content)
   }
 
   released = error.found(state.releases.get(id))
@@ -92,7 +93,7 @@ pub fn view(state: State, id: Str) -> TableView {
     corrections: state.notices.all_by(it => it.tables).under(id).keys(),
     formula: released.content.definition.formula,
     rows: released.content.rows.map(rows.view),
-    warning: printing.low_wage_warning(released.content),
+    warning: low_wages.warning_for(released.content),
   }
 }
 
