@@ -48,6 +48,18 @@ pub spec fn listed(content: WageTable, wage: Cents, dependants: Dependants) -> C
   content.row_for(wage)?.deductions.get(dependants)
 }
 
+// Whether every lookup that both tables answer gets the same deduction.
+pub spec fn deduct_alike(before: WageTable, after: WageTable) -> Bool {
+  every wage: Cents {
+    every dependants: Dependants {
+      if before.look_up(wage, dependants) is some(was)
+          and after.look_up(wage, dependants) is some(now) {
+        was.deduction == now.deduction
+      }
+    }
+  }
+}
+
 // Whether all that a change says is true, of every wage in its range.
 pub spec fn is_true(change: Change, before: WageTable, after: WageTable) -> Bool {
   adds_up = match (change.old_deduction, change.new_deduction) {

@@ -9,7 +9,7 @@ proof fn same_figures_deduct_alike(before: WageTable, after: WageTable) {
     }
   }
 
-  claim deduct_alike(before, after)
+  claim changes.deduct_alike(before, after)
 
   spec (was, now) = (before.definition, after.definition)
   prove changes.listed(after, was.wages.from, was.formula.last_column()) is not none
