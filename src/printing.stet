@@ -64,13 +64,9 @@ pub fn notice_page(
   heading = notice_heading(notice, before, after, replacement)
   found = changes.between(before.content, after.content)
   if found.is_empty() {
-    if changes.allowance_change(before.content, after.content) is not none {
-      proof endings_differ("{heading}{no_printed_change}")
-      return "{heading}{no_printed_change}"
-    }
-
-    proof same_figures_deduct_alike(before.content, after.content)
-    return "{heading}{no_change}"
+    text = "{heading}{ending(before.content, after.content)}"
+    proof ending_is_true(before.content, after.content, text)
+    return text
   }
 
   shows_dependants = changes.shows_dependants(before.content, after.content)
@@ -143,5 +139,11 @@ fn old_allowance_line(before: WageTable, after: WageTable) -> Text {
     + "so work out again each deduction for more than {most}.\n"
 }
 
+// A notice that lists no change ends with one of these, in place of its figures.
 const no_change = "\nNo deduction has changed.\n"
 const no_printed_change = "\nNo deduction in the printed columns has changed.\n"
+
+// A new allowance for dependants may change deductions past the last column.
+fn ending(before: WageTable, after: WageTable) -> Str {
+  if changes.allowance_change(before, after) is none { no_change } else { no_printed_change }
+}

@@ -16,8 +16,8 @@ spec fn by_hand(content: WageTable, wage: Cents, dependants: Dependants) -> Cent
 }
 
 // Whether the page has a line that sends this employee's clerk to us. That excuses the page from
-// agreeing with a lookup, so this compares the printed text: a page that lost the line, or gave
-// another limit in it, would have no excuse, and the proof below would fail.
+// agreeing with a lookup, so this looks for the line in the printed text. A page that lost it would
+// then have no excuse, and the proof below would fail.
 spec fn is_told_to_ask(content: WageTable, wage: Cents, dependants: Dependants) -> Bool {
   content.definition.formula.dependants is some(option)
     and shortcut_lines(content).ends_with(limit_line(option, content.shortcut_limit()))

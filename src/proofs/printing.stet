@@ -1,5 +1,17 @@
 part of printing
 
+// A notice that lists no change only ends with `no_change` if that holds of every lookup.
+proof fn ending_is_true(before: WageTable, after: WageTable, text: Str) {
+  require changes.between(before, after).is_empty(), text.ends_with(ending(before, after))
+  claim if text.ends_with(no_change) { changes.deduct_alike(before, after) }
+
+  if changes.allowance_change(before, after) is none {
+    same_figures_deduct_alike(before, after)
+  } else {
+    endings_differ(text)
+  }
+}
+
 // With the same columns and the same allowance, the shortcut leads to the same figure.
 proof fn same_figures_deduct_alike(before: WageTable, after: WageTable) {
   require changes.allowance_change(before, after) is none
