@@ -27,14 +27,33 @@ pub Release is store.Row, Equal
 // These are for staff alone, so package.stet lists the modules that may call this.
 pub fn Release.worked_examples(self) -> read Examples { @examples }
 
-pub type Refusal = stale_revision | payday_not_in_future | example_disagrees | too_many_rows
+// If several apply, a release is refused with the first.
+pub type Refusal =
+  | stale_revision
+  | payday_not_in_future
+  | example_disagrees
+  | too_many_rows
+  | stale_copy(in_force: Int?)
 
 // What a manager asks for. The reason goes on the notice, if the table replaces another.
 // `replaces` is the edition that they know to be in force on the payday.
 pub data Order { revision: Int, payday: Date, reason: Reason = "", replaces: Int? = none }
 pub Order is Json
 
-pub fn from_draft(draft: Draft, order: Order, edition: Int, today: Date, manager: Str) -> Release {
+// These are all editions of the series that a draft would join.
+pub data Editions {
+  next: Int,
+  in_force: Int? = none,  // on the payday that the manager chose
+  copied: Int? = none,    // none if the draft is no copy, or a copy from another series
+}
+
+pub fn from_draft(
+  draft: Draft,
+  order: Order,
+  editions: Editions,
+  today: Date,
+  manager: Str,
+) -> Release {
   claim if succeeds {
     result.content.definition == draft.definition
       and result.examples == draft.examples
@@ -62,6 +81,13 @@ pub fn from_draft(draft: Draft, order: Order, edition: Int, today: Date, manager
     }
   }
 
+  claim if fails Refusal.stale_copy(in_force) {
+    in_force == editions.in_force
+      and order.replaces != in_force
+      and (order.replaces is not none
+        or (in_force is some(later) and editions.copied is some(earlier) and earlier < later))
+  }
+
   if order.revision != draft.revision { fail Refusal.stale_revision }
   if order.payday <= today { fail Refusal.payday_not_in_future }
   for _, worked in draft.examples {
@@ -69,13 +95,21 @@ pub fn from_draft(draft: Draft, order: Order, edition: Int, today: Date, manager
   }
 
   content = wage_table.build(draft.definition, row_limit) else fail Refusal.too_many_rows
+  if is_stale_copy(order, editions) { fail Refusal.stale_copy(editions.in_force) }
+
   Release {
     content,
     examples: draft.examples,
     payday: order.payday,
-    edition,
+    edition: editions.next,
     released_on: today,
     released_by: manager,
     replaces: order.replaces,
   }
+}
+
+// A copy lacks any correction that came after its table, so a manager has to mean to undo one.
+fn is_stale_copy(order: Order, editions: Editions) -> Bool {
+  if order.replaces is not none { return order.replaces != editions.in_force }
+  editions.copied is some(copied) and editions.in_force is some(in_force) and in_force > copied
 }

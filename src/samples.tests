@@ -6,7 +6,7 @@ import ./formula {
   Allowance, DependantAllowance, Formula, LastColumn, Percent, Rate, Rounding, RoundingMode,
 }
 import ./money { Cents, WageRange }
-import ./release { Order, Release }
+import ./release { Editions, Order, Release }
 import ./wage_table { WageTable }
 
 // A weekly tax on pay over $200, for wages of up to $1,000, to within $10.
@@ -127,7 +127,8 @@ pub fn released(
   replaces: Int? = none,
 ) -> Frozen<Release> {
   order = Order { revision: draft.revision, payday: date(payday), replaces }
-  made = release.from_draft(draft, order, edition, date("2027-01-01"), "meg") catch refusal {
+  editions = Editions { next: edition, in_force: replaces }
+  made = release.from_draft(draft, order, editions, date("2027-01-01"), "meg") catch refusal {
     panic("{refusal}")
   }
 

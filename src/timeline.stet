@@ -68,10 +68,6 @@ pub fn State.in_force_before(self, series: Series, payday: Date) -> Text? {
   @last_through(series.name, series.period.name, payday.day_number() - 1)
 }
 
-pub fn State.edition_in_force(self, series: Series, payday: Date) -> Int? {
-  @release(try @in_force(series, payday)).edition
-}
-
 pub fn State.edition_count(self, series: Series) -> Int {
   @releases.all_by(it => it.timeline).under((series.name, series.period.name)).count()
 }

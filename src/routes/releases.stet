@@ -7,7 +7,7 @@ import /src/access { Manager }
 import /src/calendar
 import /src/draft { Draft }
 import /src/notice { Notice, Reason }
-import /src/release { Order, Refusal, Release }
+import /src/release { Editions, Order, Refusal, Release }
 import /src/state { State, database }
 import ./drafts
 import ./tables
@@ -24,50 +24,40 @@ pub fn add_routes(edit router: http.Router<Text>) {
 fn release_draft(caller: Manager, request: Request, id: Str, order: Order) -> Response {
   database.write(request, caller, (state, tx) => {
     draft = error.found(state.drafts.get(id))
-    edition = state.edition_count(draft.definition.series()) + 1
-    released = release.from_draft(
-      draft,
-      order,
-      edition,
-      calendar.today(tx.now),
-      tx.user_id,
-    ) catch refusal {
+    replaced = state.in_force(draft.definition.series(), order.payday)
+    editions = editions_for(state, draft, replaced)
+    today = calendar.today(tx.now)
+    released = release.from_draft(draft, order, editions, today, tx.user_id) catch refusal {
       fail explain(refusal)
     }
 
-    current = state.edition_in_force(draft.definition.series(), order.payday)
-    if is_out_of_date(state, draft, order, current) { fail stale_copy(current) }
-
-    announce(edit state, edit tx, id, released, order.reason)
+    announce(edit state, edit tx, id, released, replaced, order.reason)
     state.drafts.remove(id)
     state.releases.insert(id, Frozen.of(released))
     Created(tables.summary(id, released)).respond()
   })
 }
 
-// A copy lacks any correction that came after its table, so a manager has to mean to undo one.
-// `current` is the edition that the release would replace.
-fn is_out_of_date(state: State, draft: Draft, order: Order, current: Int?) -> Bool {
-  if order.replaces is not none { return order.replaces != current }
-  copied = state.release(draft.copied_from else return false)
-  copied.content.definition.series() == draft.definition.series()
-    and current is some(edition)
-    and edition > copied.edition
+// `replaced` is the id of the table that's in force on the release's payday.
+fn editions_for(state: State, draft: Draft, replaced: Text?) -> Editions {
+  series = draft.definition.series()
+  var editions = Editions { next: state.edition_count(series) + 1 }
+  if replaced is some(id) { editions.in_force = state.release(id).edition }
+  copied = state.release(draft.copied_from else return editions)
+  if copied.content.definition.series() == series { editions.copied = copied.edition }
+  editions
 }
 
-fn stale_copy(current: Int?) -> error.Error {
-  edition =
-    current else return error.conflict("No edition is in force on that payday.", code: "stale_copy")
-  error.conflict(
-    "On that payday, edition {edition} is in force. To replace it, name it in `replaces`.",
-    code: "stale_copy",
-  )
-}
-
-// Call this before the release is saved, while the table that it replaces is still in force.
-fn announce(edit state: State, edit tx: Tx, id: Str, released: Release, reason: Reason) {
+// Call this before the release is saved, while its neighbors are still as they were.
+fn announce(
+  edit state: State,
+  edit tx: Tx,
+  id: Str,
+  released: Release,
+  replaced: Text?,
+  reason: Reason,
+) {
   (series, issued_on) = (released.content.definition.series(), released.released_on)
-  replaced = state.in_force(series, released.payday)
   if replaced is some(old_table) {
     state.notices.insert(tx.new_id(), Notice { old_table, new_table: id, issued_on, reason })
   }
@@ -96,10 +86,18 @@ const old_table_corrected: Reason =
 
 fn explain(refusal: Refusal) -> error.Error {
   match refusal {
-    :stale_revision => error.conflict("That isn't the draft's latest revision.", code: "{refusal}")
-    :payday_not_in_future => error.new(422, "The payday must be after today.", code: "{refusal}")
+    :stale_revision =>
+      error.conflict("That isn't the draft's latest revision.", code: "stale_revision")
+    :payday_not_in_future =>
+      error.new(422, "The payday must be after today.", code: "payday_not_in_future")
     :example_disagrees =>
-      error.conflict("An approved example disagrees with the formula.", code: "{refusal}")
+      error.conflict("An approved example disagrees with the formula.", code: "example_disagrees")
     :too_many_rows => drafts.too_many_rows()
+    :stale_copy(none) =>
+      error.conflict("No edition is in force on that payday.", code: "stale_copy")
+    :stale_copy(some(edition)) => error.conflict(
+      "On that payday, edition {edition} is in force. To replace it, name it in `replaces`.",
+      code: "stale_copy",
+    )
   }
 }
