@@ -1,28 +1,14 @@
 // Who may do what. Everyone with an account works for the bureau, and they share all of its drafts.
 import error
 import server/http { Staff }
-import server/members { Member }
 import ./example { Example, Examples }
 
 // Each role may do all that those of lower rank may. An admin is a manager who also keeps the
-// accounts. The first has the rank below, and each later one has a higher rank.
+// accounts. An admin's rank may be above the one here, as admins.stet explains.
 pub table Role | rank: Int {
   specialist   | 0
   manager      | 1
   admin        | 2
-}
-
-pub fn role_with_rank(rank: Int) -> Role {
-  Role.all.last_where(role => role.rank <= rank) else panic("a rank is never negative")
-}
-
-// Staff can only disable those of lower rank, so this lets a new admin dismiss any earlier one.
-pub fn rank_for_new_admin(staff: [Member]) -> Int {
-  claim result >= Role.admin.rank and every member in staff { member.role < result }
-
-  var rank = Role.admin.rank
-  for member in staff { rank = max(rank, member.role + 1) }
-  rank
 }
 
 // The caller of a route that's only for managers. main makes their rank the server's `staff_role`.

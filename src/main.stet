@@ -11,6 +11,7 @@ import server/http
 import server/members
 import server/saved_state
 import ./access { Role }
+import ./admins
 import ./privacy
 import ./routes/accounts
 import ./routes/corrections
@@ -34,15 +35,6 @@ fn sign_in(request: http.SignInRequest) -> auth.SignIn<Text> {
   members.identify_caller(request, database.members())
 }
 
-// An account that already has the name is left as it is. The library logs a warning if that's below
-// the rank that it's given, so any admin's has to do.
-fn add_admin() {
-  staff = database.members()
-  is_taken = settings.text("ADMIN_NAME") is some(name) and staff.by_name(name) is not none
-  rank = if is_taken { Role.admin.rank } else { access.rank_for_new_admin(staff.list().items) }
-  members.add_admin_from_env("ADMIN_NAME", "ADMIN_PASSWORD", database, role: rank)
-}
-
 // HOSTS lists the names that the server answers to, and DATA is the folder for its data.
 fn main() {
   system.private_file_modes()  // so that this machine's other users can't read what it saves
@@ -60,7 +52,7 @@ fn main() {
   // Check the settings first, since opening the data may upgrade it, and that can't be undone.
   http_config.validate(host)
   with settings.Given = settings.give(time_zone), saved_state.Store = database.open() {
-    add_admin()
+    admins.add_from_env()
     cores.each(config.core_count(port), _ => {
       http.serve(
         host,

@@ -6,8 +6,8 @@ import server/scenarios { Reply, TestClient, anonymous }
 import server/two_worlds
 import ./samples { tax, with_dependants }
 import ./scenes {
-  admin, copy_of, copy_table, lookup_path, manager, new_draft, new_example, publish, release_for,
-  session, specialist, with_server,
+  copy_of, copy_table, first_admin, lookup_path, manager, new_draft, new_example, publish,
+  release_for, session, specialist, with_server,
 }
 
 with scenarios
@@ -53,7 +53,7 @@ fn set_up_team(name: Str) -> Customer {
   _ = specialist("{name}-spare").post("/password", passwords.finish())
 
   Customer {
-    people: [admin(), boss, worker],
+    people: [first_admin(), boss, worker],
     refused: [
       (boss, "/staff/*"),
       (worker, "/staff/*"),

@@ -20,7 +20,7 @@ pub fn session(name: Str) -> TestClient {
     .with_login(anonymous().post("/login", "name={name}&password={name}+password", :form))
 }
 
-pub fn admin() -> TestClient { session("ada") }
+pub fn first_admin() -> TestClient { session("ada") }
 
 pub fn restart_with_admin(name: Str) {
   start(["ADMIN_NAME={name}", "ADMIN_PASSWORD={name} password"])
@@ -42,12 +42,12 @@ pub fn hire(client: TestClient, name: Str, role: Str) -> Reply {
 }
 
 pub fn specialist(name: Str) -> TestClient {
-  expect hire(admin(), name, "specialist").status() == 201
+  expect hire(first_admin(), name, "specialist").status() == 201
   session(name)
 }
 
 pub fn manager(name: Str) -> TestClient {
-  expect hire(admin(), name, "manager").status() == 201
+  expect hire(first_admin(), name, "manager").status() == 201
   session(name)
 }
 

@@ -16,7 +16,7 @@ data Change is Json { dependants: Int?, from: Int, to: Int, old_deduction: Int, 
 data Notice is Json { changes: List<Change> }
 data Answer is Json { table_id: Text, reduced_wage: Int?, row: Row, deduction: Int }
 
-const admin = Login { name: "ada", password: "a long password" }
+const first_admin = Login { name: "ada", password: "a long password" }
 const highest_wage = 100_000_000_000
 const most_rows = 10_000
 const longest_reason = "r".repeat(1_000)
@@ -209,8 +209,8 @@ fn start() -> exec.Child {
     output: :pipe,
     error: :inherit,
     env: [
-      exec.Variable { name: "ADMIN_NAME", value: admin.name },
-      exec.Variable { name: "ADMIN_PASSWORD", value: admin.password },
+      exec.Variable { name: "ADMIN_NAME", value: first_admin.name },
+      exec.Variable { name: "ADMIN_PASSWORD", value: first_admin.password },
     ],
     overrides: exec.any_environment(),
   }
@@ -223,7 +223,7 @@ fn start() -> exec.Child {
 fn main() {
   url = settings.url("URL") else panic("URL isn't set")
   var api = web.Client { site: web.site(url) }, server = start()
-  token = api.post_json<Session>("/login", json.encode(admin)).token
+  token = api.post_json<Session>("/login", json.encode(first_admin)).token
   api.auth = web.bearer_from_secret(copy token, url)
 
   first = new_draft(api, largest_definition(1))

@@ -2,9 +2,10 @@
 import json { Json }
 import server/account { Password }
 import server/http { Anyone, Created, NoLimit, Reply, Request, Response, SignedIn }
-import server/members { Member }
+import server/members
 import server/verbs { Verbs }
 import /src/access { Manager, Role }
+import /src/admins
 import /src/state { database }
 
 pub fn add_routes(edit router: http.Router<Text>) {
@@ -20,15 +21,15 @@ pub fn add_routes(edit router: http.Router<Text>) {
   })
 }
 
-// Every admin's replies have the same `role`, whatever their rank among the admins.
-fn shown(member: Member) -> Member {
-  Member { ..member, role: access.role_with_rank(member.role).rank }
-}
-
 // server/members limits this itself.
 fn log_in(_: Anyone<NoLimit>, request: Request) -> Response {
   login = members.login_in(request, "name")
-  members.log_in(request, login, database, (_, member) => shown(member).to_response())
+  members.log_in(
+    request,
+    login,
+    database,
+    (_, member) => admins.with_ordinary_rank(member).to_response(),
+  )
 }
 
 fn log_out(caller: SignedIn<Text>, request: Request) -> Response {
@@ -44,7 +45,7 @@ fn change_password(caller: SignedIn<Text>, request: Request, change: PasswordCha
     change.old_password,
     change.new_password,
     database,
-    (_, member) => { http.json_of(200, shown(member)) },
+    (_, member) => { http.json_of(200, admins.with_ordinary_rank(member)) },
   )
 }
 
@@ -54,7 +55,7 @@ data StaffList is Json { items: List<StaffView> }
 fn list_staff(caller: Manager) -> StaffList {
   access.check_is_admin(caller)
   items = database.members().list().items.map(member => {
-    role = access.role_with_rank(member.role)
+    role = admins.role_of(member)
     StaffView { id: member.id, name: member.name, role, disabled: member.disabled }
   })
 

@@ -2,32 +2,32 @@ import tasks
 import server/scenarios { TestClient, anonymous, checkpoint, kill, start }
 import /src/samples { tax }
 import /src/scenes {
-  admin, hire, manager, new_draft, new_example, publish, release_for, restart_with_admin, session,
-  staff_path, specialist, with_server,
+  first_admin, hire, manager, new_draft, new_example, publish, release_for, restart_with_admin,
+  session, specialist, staff_path, with_server,
 }
 
 with scenarios
 
-test "only the admin manages accounts" {
+test "only an admin manages accounts" {
   with_server(() => {
-    id = hire(admin(), "tess", "specialist").text_at("id")
+    id = hire(first_admin(), "tess", "specialist").text_at("id")
     for (client, status) in [(anonymous(), 401), (specialist("sam"), 403), (manager("meg"), 403)] {
       expect hire(client, "eve", "specialist").status() == status
       expect client.get("/staff").status() == status
       expect client.delete("/staff/{id}").status() == status
     }
 
-    expect hire(admin(), "eve", "admin").status() == 400
-    staff = admin().get("/staff")
+    expect hire(first_admin(), "eve", "admin").status() == 400
+    staff = first_admin().get("/staff")
     expect staff.int_at("items.size") == 4 and staff.text_at("items.3.role") == "manager"
   })
 }
 
 test "a dismissed manager loses their session, and can't log in again" {
   with_server(() => {
-    id = hire(admin(), "meg", "manager").text_at("id")
+    id = hire(first_admin(), "meg", "manager").text_at("id")
     meg = session("meg")
-    expect admin().delete("/staff/{id}").status() == 204
+    expect first_admin().delete("/staff/{id}").status() == 204
     expect meg.post("/drafts", json.encode(tax())).status() == 401
     expect anonymous().post("/login", "name=meg&password=meg+password", :form).status() == 403
   })
@@ -47,7 +47,7 @@ test "logging out ends just that session, even after a restart" {
 
 test "a new admin can dismiss the one before, who can't come back" {
   with_server(() => {
-    (ada, meg) = (admin(), manager("meg"))
+    (ada, meg) = (first_admin(), manager("meg"))
     (table_id, draft_id) = (publish(ada, tax(), "2040-01-06"), new_draft(ada, tax()))
     approver = ada.post("{new_example(ada, draft_id, 0, 0)}/approve", "").text_at("approved_by")
 
@@ -93,7 +93,7 @@ fn try_dismissing(edit people: List<Person>, by: Int, whom: Int, path: Str) {
 
 fn play(events: [Event]) {
   with_server(() => {
-    var people: List<Person> = [Person { who: :ada, is_admin: true, client: admin() }]
+    var people: List<Person> = [Person { who: :ada, is_admin: true, client: first_admin() }]
     for event in events {
       // Nobody can dismiss the newest admin, so the bureau is never left without one.
       newest = copy (people.last_where(person => person.is_admin) else panic("ada is one")).client
@@ -152,7 +152,7 @@ test "a later admin's replies have the same role as the first one's" {
 
 test "an admin who's dismissed while releasing a table either releases it or changes nothing" {
   with_server(() => {
-    ada = admin()
+    ada = first_admin()
     id = new_draft(ada, tax())
     restart_with_admin("eve")
     eve = session("eve")
@@ -185,11 +185,11 @@ test "a new ADMIN_PASSWORD doesn't change an existing admin's password" {
   with_server(() => {
     start(["ADMIN_NAME=ada", "ADMIN_PASSWORD=another password"])
     expect anonymous().post("/login", "name=ada&password=another+password", :form).status() == 401
-    expect admin().get("/staff").status() == 200
+    expect first_admin().get("/staff").status() == 200
   })
 }
 
-test "staff can replace the password that the admin gave them" {
+test "staff can replace the password that an admin gave them" {
   with_server(() => {
     change = `{"old_password":"sam password","new_password":"only sam knows"}`
     expect specialist("sam").post("/password", change).status() == 200

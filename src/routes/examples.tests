@@ -2,7 +2,7 @@ import tasks
 import server/scenarios
 import /src/samples { family_tax, income_tax, tax }
 import /src/scenes {
-  admin, copy_of, hire, manager, new_draft, new_example, release_for, session, specialist,
+  copy_of, first_admin, hire, manager, new_draft, new_example, release_for, session, specialist,
   with_server,
 }
 
@@ -87,7 +87,7 @@ test "only a manager approves an example, or removes one that's approved" {
 
 test "an approval names its first manager, and a removal leaves the other examples" {
   with_server(() => {
-    meg_id = hire(admin(), "meg", "manager").text_at("id")
+    meg_id = hire(first_admin(), "meg", "manager").text_at("id")
     (meg, mo) = (session("meg"), manager("mo"))
     id = new_draft(meg, tax())
     paths = [1, 2, 3].map(wage => new_example(meg, id, wage, 0))
