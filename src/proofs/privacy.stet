@@ -17,6 +17,7 @@ proof fn same_table_replaces(one: State, other: State, id: Str) {
   }
 
   if one.releases.row(id) is some(released) {
+    // If another table is in force on its payday, that one replaces it.
     same_table_is_in_force(one, other, released.content.definition.series(), released.payday)
 
     // If the table is the one in force on its payday, it's the next one that replaces it.
