@@ -70,7 +70,6 @@
 - A release replaces just the table that's in force on its payday. So a copy needs no `replaces` for a
   later edition that only begins afterward, or that has already given way by then. A copy's name and
   period count as they are when it's released. A null `replaces` counts as none.
-- Nothing is backdated or withdrawn. A mistake is mended by releasing another table, for a future payday.
 - A table's formula is public, and so is its id, which shows when its draft was started.
 
 ### Notices

@@ -1,21 +1,32 @@
 # Payroll tables
 
-An HTTP service that publishes compact payroll lookup tables. Specialists draft a deduction formula
-and worked examples, the service divides wages into as few rows as the permitted error allows
-without charging a wage that owes nothing, and a manager releases the table for a future payday. A
-table may have a column for each number of dependants. When one table replaces another, a notice
-tells clients which wage ranges changed, and by how much.
+This is an HTTP service for a payroll bureau whose smallest clients still look up deductions in printed
+tables. A specialist drafts a deduction formula and some worked examples. The service divides wages into
+as few rows as it can, while keeping every row close to the formula, and a manager releases the table
+for a future payday. When one table replaces another, a notice tells clients which wage ranges changed,
+and by how much.
 
 ## Running it
 
     stet build
     ADMIN_NAME=ada ADMIN_PASSWORD='a long password' TIME_ZONE=Europe/Dublin tmp/main
 
-It listens on `HOST` and `PORT` (127.0.0.1:8080), and keeps its data in the folder `DATA` (data/).
-`TIME_ZONE` (UTC) decides which paydays are in the future. When you deploy it, set `HOSTS` to its names.
-The data is held in memory, and the most drafts that the limits allow would take about 2.5 GB.
+That starts the server with one account, an admin named ada. It listens on `HOST` and `PORT`
+(127.0.0.1:8080), and keeps its data in the folder `DATA` (data/). `TIME_ZONE` (UTC) decides which paydays
+are in the future. When you deploy it, set `HOSTS` to its names. The data is held in memory, and the most
+drafts that the limits allow would take about 2.5 GB. If you have data from an earlier build, read
+[Earlier builds](#earlier-builds) first.
 
-Amounts are whole cents, and a range includes both its ends. This releases a table and corrects it:
+**Stop the server before you restore a backup.** If its data folder is replaced while it runs, it can
+confirm a release that's then lost.
+
+## Releasing a table
+Run the commands on this page in order, in a second terminal, against a server that has no tables yet.
+Amounts are whole cents, except on a printed page, and a range includes both its ends.
+
+The first commands log in and define a weekly tax for wages up to 600.00. A row has one deduction for all
+its wages, so it can't match the formula for each of them. `permitted_error` is how far it may be from
+the formula, in either direction, and here that's 10.00. A smaller error takes more rows.
 
 ```sh
 api=${URL:-http://127.0.0.1:8080}
@@ -33,39 +44,112 @@ definition='{
     "deduction_cap": 150000
   }
 }'
-
-id=$(staff $api/drafts --json "$definition" | field id)
-example=$(staff $api/drafts/$id/examples --json '{"wage": 45000, "deduction": 5000}' | field id)
-staff -X POST $api/drafts/$id/examples/$example/approve
-staff $api/drafts/$id/release --json '{"revision": 1, "payday": "2040-01-06"}'
-curl -s $api/tables/$id/print
-curl -s "$api/lookup?name=income-tax&period=weekly&payday=2040-01-13&wage=45000"
-
-fix=$(staff -X POST $api/tables/$id/drafts | field id)
-staff -X PUT $api/drafts/$fix --json "$(echo "$definition" | sed 's/40}/42.5}/')"
-staff $api/drafts/$fix/release --json '{"revision": 2, "payday": "2040-01-06", "reason": "The top rate is 42.5%."}'
-curl -s $api/corrections/$(curl -s $api/corrections | field id)/print
 ```
 
-A formula's steps apply in the order shown, and only `rates` is required. Rates are marginal, on the
+The next ones save that as a draft, add and approve a worked example, and release the table. A client
+can then print it or look up a wage, with no account.
+
+```sh
+id=$(staff $api/drafts --json "$definition" | field id)
+example=$(staff $api/drafts/$id/examples --json '{"wage": 45000, "deduction": 5000}' | field id)
+staff -X POST $api/drafts/$id/examples/$example/approve > /dev/null
+staff $api/drafts/$id/release --json '{"revision": 1, "payday": "2040-01-06"}' > /dev/null
+curl -s $api/tables/$id/print
+curl -s "$api/lookup?name=income-tax&period=weekly&payday=2040-01-13&wage=45000"
+```
+```text
+income-tax, weekly pay, edition 1
+For paydays from 2040-01-06.
+Each deduction is within 10.00 of the formula's.
+
+Wage from  Wage to  Deduction
+     0.00   250.02       0.00
+   250.03   350.07      20.01
+   350.08   450.12      40.02
+   450.13   525.08      60.03
+   525.09   575.11      80.04
+   575.12   600.00      95.02
+{"table_id":"…","row":{"from":35008,"to":45012,"deduction":4002},"deduction":4002}
+```
+
+The formula takes 50.00 from a wage of 450.00, as the worked example says. That wage's row takes 40.02,
+which is within the permitted error. An approved example has to match the formula to the cent, or the
+release is refused. **An example's note is kept for good once its table is released,** and any of the
+staff can read it in a copy of that table, so keep real people's details out of it.
+
+A row that covers a wage that owes nothing deducts 0, which can take more rows. A row may still deduct
+more than its lowest wages. The table and its notices then have a `warning` to deduct only the wage
+paid, which a lookup does by itself.
+
+### Formulas
+A formula's steps apply in the order shown above, and only `rates` is required. Rates are marginal, on the
 pay that's left after allowances, with up to four decimal places. The total is rounded once, to a
 multiple of `step`: `down`, `up`, `half_up` or `half_even` (the default is the one shown). A period is
 `daily`, `weekly`, `fortnightly`, `semimonthly`, `four_weekly`, `monthly`, `quarterly` or `yearly`.
 
+### Correcting a table
+A released table never changes. To correct one, copy it, save a new definition in the copy, and release
+that. Saving it makes the copy's revision 2. These commands raise the top rate, and print the notice,
+which has the date on which you run them.
+
+```sh
+fix=$(staff -X POST $api/tables/$id/drafts | field id)
+staff -X PUT $api/drafts/$fix --json "$(echo "$definition" | sed 's/40}/42.5}/')" > /dev/null
+order='{"revision": 2, "payday": "2040-01-06", "reason": "The top rate is 42.5%."}'
+staff $api/drafts/$fix/release --json "$order" > /dev/null
+curl -s $api/corrections/$(curl -s $api/corrections | field id)/print
+```
+```text
+Correction issued 2027-01-09: income-tax, weekly pay, edition 2
+This replaces edition 1 for paydays from 2040-01-06.
+The top rate is 42.5%.
+
+Wage from  Wage to    Was    Now  Change
+   523.62   525.08  60.03  80.04  +20.01
+   570.70   575.11  80.04  96.27  +16.23
+   575.12   600.00  95.02  96.27   +1.25
+```
+
+**A table can't be withdrawn, even if its payday was mistyped.** Say that a table is released for
+2040-10-01 by mistake, and then again for 2040-01-10. The first one still comes into force on 2040-10-01,
+and undoes any correction that began before then. So each such correction has to be released for
+2040-10-01 too.
+
+### Releasing an older copy
+A copy lacks any correction that came after its table. So its release gets 409 `stale_copy`, and changes
+nothing, if the table in force on the chosen payday is a later edition than the one that was copied. The
+message names that edition. A manager who means to replace it says so:
+
+```sh
+older=$(staff -X POST $api/tables/$id/drafts | field id)
+staff $api/drafts/$older/release --json '{"revision": 1, "payday": "2040-01-20"}' | field message
+staff $api/drafts/$older/release --json '{"revision": 1, "payday": "2040-01-20", "replaces": 2}' | field payday
+```
+```text
+On that payday, edition 2 is in force. To replace it, name it in `replaces`.
+2040-01-20
+```
+
+A draft that's no copy, or whose name or period differs from the copied table's, needs no `replaces`. For
+any draft, one that isn't the edition in force on that payday gets `stale_copy`. Every other refusal comes
+first.
+
+## Dependants
 ### A column for each number of dependants
 A formula's `dependants` adds its `allowance` to the others once for each dependant, and gives the
-table a column for each number from 0 to `up_to`, which is from 1 to 10. Going on from above:
+table a column for each number from 0 to `up_to`, which is from 1 to 10. These commands
+release the same tax with three columns.
 
 ```sh
 option='"dependants": {"allowance": 7000, "up_to": 2}'
 family=$(staff $api/drafts --json "$(echo "$definition" | sed "s/\"rates\"/$option, &/")" | field id)
-staff $api/drafts/$family/examples --json '{"wage": 45000, "dependants": 1, "deduction": 3600}'
-staff $api/drafts/$family/release --json '{"revision": 1, "payday": "2040-02-03"}'
+staff $api/drafts/$family/examples --json '{"wage": 45000, "dependants": 1, "deduction": 3600}' > /dev/null
+staff $api/drafts/$family/release --json '{"revision": 1, "payday": "2040-02-03"}' > /dev/null
 curl -s $api/tables/$family/print
 curl -s "$api/lookup?name=income-tax&period=weekly&payday=2040-02-03&wage=45000&dependants=1"
 ```
 ```text
-income-tax, weekly pay, edition 3
+income-tax, weekly pay, edition 4
 For paydays from 2040-02-03.
 Each deduction is within 10.00 of the formula's.
 Use the column for the employee's number of dependants.
@@ -88,10 +172,6 @@ takes `dependants` from 0 (the default) to 99. A table without the option has ju
 and a lookup in it with any dependants gets 422 `dependants_out_of_range`. If either of a notice's
 tables has the option, each change has `dependants`, and a column that only one of them has is listed
 as added or removed.
-
-**Take a backup before you first start this build on data from before there were columns.** That data
-reads as it did. But rows are saved in a new form, even without the option, so once this build has
-saved a table, a build without columns won't start on the data.
 
 ### More dependants than the last column
 A lookup then uses the shortcut that's printed on the table, and on a notice of which it's the new
@@ -119,36 +199,20 @@ error, or charges a wage that owes nothing, a lookup gets 422 `dependants_out_of
 line after the shortcut says above which wage to ask us instead. That's the table's last wage, or a lower
 one if the table may have such wages.
 
-### Releasing an older copy
-A copy lacks any correction that came after its table. So its release gets 409 `stale_copy`, and changes
-nothing, if the table in force on the chosen payday is a later edition than the one that was copied. The
-message names that edition. A manager who means to replace it says so:
-
-```sh
-older=$(staff -X POST $api/tables/$id/drafts | field id)
-staff $api/drafts/$older/release --json '{"revision": 1, "payday": "2040-01-20"}'
-staff $api/drafts/$older/release --json '{"revision": 1, "payday": "2040-01-20", "replaces": 2}'
-```
-
-A draft that's no copy, or whose name or period differs from the copied table's, needs no `replaces`. For
-any draft, one that isn't the edition in force on that payday gets `stale_copy`. Every other refusal comes
-first. A table keeps its `replaces`, so once one is used, an earlier build won't start on the data.
-
-### Replacing an admin
+## Replacing an admin
 1. Restart the server with an `ADMIN_NAME` that no account has ever had, and its `ADMIN_PASSWORD`.
 2. Log in as the new admin, and find the old one's id with `GET /staff`.
 3. Send `DELETE /staff/:id`. That ends their sessions and keeps them out. Their tables and approvals stay.
 4. Disable any other account whose password they may know, such as one that they added.
 
 An admin can disable any admin who was added before them. Disabling oneself or a later admin gets 403
-`outranked`. Admins that an earlier build added can't disable each other, so add a new one to do that.
-Once this build has added a second admin, `GET /staff` fails in an earlier build.
+`outranked`.
 
 **A new `ADMIN_PASSWORD` doesn't change an existing admin's password.** They do that with `POST /password`,
 and one who has lost theirs has to be replaced. Nor does restarting with a name that's in use bring back
 a disabled admin, or make anyone else an admin.
 
-### Routes
+## Routes
 | Who | Route | What it does |
 |-|-|-|
 | Anyone | `GET /tables`, `/tables/:id`, `/tables/:id/print` | Shows released tables, and what replaces each |
@@ -163,19 +227,30 @@ a disabled admin, or make anyone else an admin.
 | | `POST /drafts/:id/release` | Turns the draft into a table with the same id |
 | Admins | `GET`, `POST /staff`; `DELETE /staff/:id` | Adds (`name`, `password`, `role`) a `specialist` or `manager`, and disables one of those or an earlier admin |
 
-A row that covers a wage that owes nothing deducts 0 in that column, which can take more rows. A row may
-still deduct more than its lowest wages. The table and its notices then have a `warning` to deduct
-only the wage paid, which a lookup does by itself.
-
-**A table that an earlier build released may charge a wage that owes nothing.** It keeps its rows,
-pages, lookups and notices. To mend it, copy it (`POST /tables/:id/drafts`) and release the copy
-unchanged, which gives the new rows and an ordinary notice. Do that for each such table that's in
-force or still to come. One that already has 10,000 rows may need more error or fewer wages.
-
-Lists of tables, notices and drafts take `limit`, and `from`, which is the previous page's `next`.
+Lists of tables, notices and drafts take `limit`, from 1 to 200, and `from`, which is the previous page's `next`.
 Send an `Idempotency-Key` header to make a write safe to retry.
 
-## What's proved
+## Earlier builds
+This build opens the data of every earlier one, but you may not be able to go back. **Take a backup before
+you first start it on such data.**
+- Rows are now saved with columns, even without the option for dependants. So once this build has saved a
+  table, a build from before there were columns won't start on the data.
+- A table keeps the `replaces` that its manager gave. Once one is used, a build from before `replaces`
+  won't start on the data.
+- Once this build has added a second admin, `GET /staff` fails in a build from before admins could disable
+  each other.
+
+What an earlier build saved may also need your attention.
+- Admins that such a build added can't disable each other, so [add a new one](#replacing-an-admin) to do that.
+- **A table that an earlier build released may charge a wage that owes nothing.** It keeps its rows, pages,
+  lookups and notices. To mend it, copy it and release the copy unchanged, which gives the new rows and an
+  ordinary notice. Do that for each such table that's in force or still to come. One that already has
+  10,000 rows may need more error or fewer wages.
+
+## What's proved, and what's only tested
+`stet prove --thorough` proves the statements below for every input, except where one says that it's only
+tested or is checked as the server runs. `stet test --thorough --scripts` runs the tests.
+
 **Rows**
 - Every whole-cent wage in a table's range is in exactly one row. The row has a deduction for each
   column, which is within the permitted error of the formula's with that many dependants.
@@ -188,7 +263,7 @@ Send an `Idempotency-Key` header to make a write safe to retry.
   differs, once, with the right amounts, and no other. They're in order of dependants and then of
   wage, and neighbors with the same amounts are one change. They leave out what's past the last column.
 
-**Releases,** for every route that writes
+**Releases.** These hold for every route that writes.
 - A released table has its draft's formula and examples, and every approved one agrees to the cent,
   given its dependants.
 - A new table's rows take nothing from a wage that owes nothing.
@@ -218,7 +293,7 @@ Send an `Idempotency-Key` header to make a write safe to retry.
   wage, it has dependants and the table has no option, or the shortcut fails that check. Which error it
   gets is only tested.
 
-**Tables and notices,** as JSON and on paper
+**Tables and notices.** These hold as JSON and on paper.
 - A table's reply has its rows. A notice's has the changes between its two tables, with their
   dependants just when either table has the option.
 - Each reply names the table that replaces its own (for a notice, its new one). A client who uses a
@@ -238,7 +313,7 @@ Send an `Idempotency-Key` header to make a write safe to retry.
   who released a table. For `GET /tables`, that's proved of drafts and of each item, and the order and
   paging are only tested. The proof says nothing of timing or of how ids are made.
 
-**Admins:** the rank that's worked out for a new admin is above every account's. That they're given it, and
+**Admins.** The rank that's worked out for a new admin is above every account's. That they're given it, and
 so who can disable whom, is only tested.
 
 **A page's text is only tested.** That covers writing the amounts, laying out the lines, and which
@@ -252,11 +327,11 @@ modules release, draft and state can read a released table's examples, and only 
 can copy them to a draft. That drafts are shown only to staff is only tested. The proofs about saved
 data trust the store's library, including the order and uniqueness of its indexes.
 
-**Checked at run time, on every write:** a new table is in force on its own payday, which rests on how
-editions are numbered, and there are at most 10,000 drafts.
+**Two rules are checked on every write, and not proved.** A new table is in force on its own payday, which
+rests on how editions are numbered, and there are at most 10,000 drafts.
 
-**Also only tested:** that each route accepts those who may use it and refuses others, the JSON, that a
-lookup refuses unknown parameters, and behavior under races, crashes and disk faults. Generated runs of
-releases and copies are compared with a plain calendar, and those of restarts and dismissals with a list
-of who joined when. Generated pages are read back, and the server is run with and without a secret
-example, and on tables, drafts, examples and an admin that earlier builds saved.
+**The rest is only tested.** That includes the JSON, that each route accepts those who may use it and
+refuses others, that a lookup refuses unknown parameters, and behavior under races, crashes and disk
+faults. Generated runs of releases and copies are compared with a plain calendar, and those of restarts
+and dismissals with a list of who joined when. Generated pages are read back, and the server is run with
+and without a secret example, and on tables, drafts, examples and an admin that earlier builds saved.
