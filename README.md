@@ -131,14 +131,14 @@ On that payday, edition 2 is in force. To replace it, name it in `replaces`.
 ```
 
 A draft that's no copy, or whose name or period differs from the copied table's, needs no `replaces`. For
-any draft, one that isn't the edition in force on that payday gets `stale_copy`. Every other refusal comes
-first.
+any draft, a `replaces` that isn't the edition in force on that payday gets `stale_copy`. Every other
+refusal comes first.
 
 ## Dependants
 ### A column for each number of dependants
 A formula's `dependants` adds its `allowance` to the others once for each dependant, and gives the
-table a column for each number from 0 to `up_to`, which is from 1 to 10. These commands
-release the same tax with three columns.
+table a column for each number from 0 to `up_to`, which is from 1 to 10. These commands release the same
+tax with three columns.
 
 ```sh
 option='"dependants": {"allowance": 7000, "up_to": 2}'
@@ -231,7 +231,7 @@ Lists of tables, notices and drafts take `limit`, from 1 to 200, and `from`, whi
 Send an `Idempotency-Key` header to make a write safe to retry.
 
 ## Earlier builds
-This build opens the data of every earlier one, but you may not be able to go back. **Take a backup before
+This build opens what earlier ones saved, but you may not be able to go back. **Take a backup before
 you first start it on such data.**
 - Rows are now saved with columns, even without the option for dependants. So once this build has saved a
   table, a build from before there were columns won't start on the data.
